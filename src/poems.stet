@@ -1,6 +1,7 @@
 // The limericks that need a last line.
+import ./puzzle { Goal, Puzzle }
 import ./vocabulary
-import ./words { Rhyme, Stresses, Word, stresses_of }
+import ./words { Rhyme, Word, stresses_of }
 
 // Whom a poem is about.
 pub table Hero | pronoun: Str | possessive: Str {
@@ -18,7 +19,9 @@ pub table Meter  | beats: Str {
 
 pub data Poem { hero: Hero, meter: Meter, rhyme: Rhyme, lines: [Text; 4] }
 
-pub fn Poem.pattern(self) -> Stresses { stresses_of(@meter.beats) }
+pub fn Poem.puzzle(self) -> Puzzle {
+  Puzzle(Goal { pattern: stresses_of(@meter.beats), rhyme: @rhyme }, @words())
+}
 
 // The words that end the first two lines.
 pub fn Poem.rhyme_words(self) -> [Text; 2] { [last_word(@lines[0]), last_word(@lines[1])] }
@@ -30,7 +33,7 @@ fn last_word(line: Str) -> Text {
 const punctuation = ascii_set(".,!\"")
 
 // The words that fall for this poem. The rhymes that it has already used are left out.
-pub fn Poem.words(self) -> List<Word> {
+fn Poem.words(self) -> List<Word> {
   used = @rhyme_words().map(word => word.lower_ascii())
   var found = vocabulary.all.filter(word => not used.has(word.spelling()))
   found.push(Word(@hero.pronoun, :pronoun))

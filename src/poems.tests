@@ -1,3 +1,5 @@
+import ./puzzle { Position }
+
 test "a poem's words suit its hero, and leave out the rhymes that it has used" {
   spellings = all[0].words().map(word => word.spelling())
   expect all[0].rhyme_words() == ["moon", "bassoon"]
@@ -18,4 +20,8 @@ test "every poem leaves several rhymes to choose from" {
   for poem in all {
     expect poem.words().count(word => word.rhyme == poem.rhyme) >= 5
   }
+}
+
+test "every poem can be finished, with a choice of first words" {
+  for poem in all { expect poem.puzzle().helpful_words(Position {}).size >= 5 }
 }

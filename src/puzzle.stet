@@ -1,0 +1,75 @@
+// What a last line has to do, and which words can still get it there.
+import ./grammar { Phrase }
+import ./words { Rhyme, Stresses, Word }
+
+pub data Goal { pattern: Stresses, rhyme: Rhyme }
+
+// All that matters about the words so far: how many beats they fill, and what may follow them.
+pub data Position { beat: Size = 0, phrase: Phrase = :start }
+
+// Why a word can't come next.
+pub type Refusal =
+  | grammar
+  | too_long
+  | off_beat
+  | no_rhyme             // It fills the last beat, and doesn't rhyme.
+  | unfinished_sentence  // It fills the last beat, and needs another word after it.
+  | dead_end             // It fits, but no words could finish the line after it.
+
+pub type Verdict = fits(Position) | refused(Refusal)
+
+// Judges a word by itself, without looking ahead.
+pub fn Goal.step(self, from: Position, word: Word) -> Verdict {
+  phrase = from.phrase.after(word.kind) else return :refused(:grammar)
+  if word.stresses.size > @pattern.size - from.beat { return :refused(:too_long) }
+  beat = from.beat + word.stresses.size
+  if @pattern[from.beat..beat] != word.stresses { return :refused(:off_beat) }
+  if beat == @pattern.size {
+    if word.rhyme != @rhyme { return :refused(:no_rhyme) }
+    if not phrase.is_sentence { return :refused(:unfinished_sentence) }
+  }
+
+  :fits(Position { beat, phrase })
+}
+
+pub type Puzzle {
+  pub readonly goal: Goal,
+  pub readonly words: List<Word>,
+  // The positions short of the end from which these words can finish the line.
+  open: Set<Position>,
+}
+
+// Every word fills at least one beat, so working back from the last beat settles each position
+// after all that it could lead to.
+pub fn Puzzle.new(take goal: Goal, take words: List<Word>) -> Puzzle {
+  var open = Set<Position>()
+  for beat in reverse 0..goal.pattern.size {
+    for phrase in Phrase.all {
+      from = Position { beat, phrase }
+      if words.any(word => look_ahead(goal, open, from, word) is :fits(_)) { open.add(from) }
+    }
+  }
+
+  Puzzle { goal, words, open }
+}
+
+fn look_ahead(goal: Goal, open: Set<Position>, from: Position, word: Word) -> Verdict {
+  verdict = goal.step(from, word)
+  if verdict is :fits(to) and to.beat < goal.pattern.size and not open.has(to) {
+    return :refused(:dead_end)
+  }
+
+  verdict
+}
+
+// A word fits only if the line can still be finished after it.
+pub fn Puzzle.judge(self, from: Position, word: Word) -> Verdict {
+  look_ahead(@goal, @open, from, word)
+}
+
+pub fn Puzzle.helps(self, from: Position, word: Word) -> Bool { @judge(from, word) is :fits(_) }
+
+// The words that lead from here to a finished line.
+pub fn Puzzle.helpful_words(self, from: Position) -> List<Word> {
+  @words.filter(word => @helps(from, word))
+}
