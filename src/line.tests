@@ -1,0 +1,62 @@
+import ./poems
+import ./puzzle { Goal }
+
+// "There was an old man from the moon", whose last line goes da DUM da da DUM da da DUM.
+fn moon_line(spellings: Str) -> Line {
+  var line = Line.start(poems.all[0].puzzle()) else panic("it can't be finished")
+  for spelling in spellings.words() { expect line.add(find(line, spelling)) is none }
+  line
+}
+
+fn find(line: Line, spelling: Str) -> Word {
+  line.puzzle.words.first_where(word => word.spelling() == spelling) else panic("no {spelling}")
+}
+
+test "a line is accepted at its last beat" {
+  expect not moon_line("and galloped away with a").is_accepted()
+  line = moon_line("and galloped away with a spoon")
+  expect line.is_accepted() and line.written() == "And galloped away with a spoon!"
+  expect line.points() == 9 + 64 + 16 + 16 + 1 + 25
+}
+
+test "a word that's refused leaves the line as it was" {
+  var line = moon_line("and galloped away with a")
+  expect line.add(find(line, "goat")) == :no_rhyme
+  expect line.written() == "And galloped away with a!" and line.position.beat == 7
+}
+
+test "a becomes an before a vowel" {
+  expect moon_line("a elephant tickled a").shown_words() == ["an", "ELephant", "TICKled", "a"]
+}
+
+test "taking a word back takes back its beats and its points" {
+  var line = moon_line("and galloped away")
+  expect line.take_back()?.shown == "aWAY"
+  expect line.position == moon_line("and galloped").position and line.points() == 9 + 64
+
+  var empty = moon_line("")
+  expect empty.take_back() is none and empty.position == Position {}
+}
+
+test "a puzzle that can't be finished has no line" {
+  expect Line.start(Puzzle(Goal { pattern: [:strong], rhyme: :moon }, [])) is none
+}
+
+test "any run of helpful words ends in a line that scans and rhymes" (
+  number: u8,
+  choices: [u16; 10],
+) {
+  poem = poems.all[number % poems.all.size]
+  var line = Line.start(poem.puzzle()) else panic("it can't be finished")
+  for choice in choices {
+    if line.is_accepted() { break }
+    helpful = line.puzzle.helpful_words(line.position)
+    expect line.add(helpful[choice % helpful.size]) is none
+  }
+
+  beats = line.words
+    .flat_map(word => word.stresses)
+    .map(stress => if stress is :weak { "da" } else { "DUM" })
+  expect line.is_accepted() and beats.join("-") == poem.meter.beats
+  expect line.words.last()?.rhyme == poem.rhyme
+}
