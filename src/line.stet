@@ -1,11 +1,26 @@
 // The last line of a limerick, as it's built word by word.
-import ./puzzle { Position, Puzzle, Refusal }
+import ./progress { stands_at }
+import ./puzzle { Position, Puzzle, Refusal, reaches_end }
+import ./rules { can_be_completed, is_last_line }
 import ./words { Word }
 
 pub type Line {
   pub readonly puzzle: Frozen<Puzzle>,
   pub readonly words: List<Word> = [],
   pub readonly position: Position = Position {},
+}
+  claim stands_at(@puzzle.goal, @words, @position)
+  claim reaches_end(@puzzle.goal, @puzzle.words, Position {})
+  claim reaches_end(@puzzle.goal, @puzzle.words, @position)
+  claim every word in @words { @puzzle.words.has(word) }
+
+// Nobody is left with a line that can't be finished.
+pub proof fn never_stuck(line: Line) {
+  claim can_be_completed(line.puzzle.goal, line.puzzle.words, line.words)
+
+  progress.reaching_the_end_completes(
+    line.puzzle.goal, line.puzzle.words, line.words, line.position,
+  )
 }
 
 // Returns an empty line, or none if the puzzle's words can't finish one.
@@ -14,10 +29,29 @@ pub fn Line.start(take puzzle: Puzzle) -> Line? {
   Line { puzzle: Frozen.of(puzzle) }
 }
 
-pub fn Line.is_accepted(self) -> Bool { @position.beat == @puzzle.goal.pattern.size }
+pub fn Line.is_accepted(self) -> Bool {
+  claim result == is_last_line(@puzzle.goal, @words)
+
+  @position.beat == @puzzle.goal.pattern.size
+}
+
+// Whether the word, if it came next, would lead to a finished line.
+pub fn Line.welcomes(self, word: Word) -> Bool {
+  claim result == can_be_completed(@puzzle.goal, @puzzle.words, @words + [word])
+
+  proof progress.look_ahead_is_exact(@puzzle.goal, @puzzle.words, @words, @position, word)
+  @puzzle.helps(@position, word)
+}
 
 // Adds the word, or says why it can't.
 pub fn Line.add(edit self, word: Word) -> Refusal? {
+  proved require @puzzle.words.has(word)
+  claim (result is none) == can_be_completed(@puzzle.goal, @puzzle.words, old @words + [word])
+  claim @words == if result is none { old @words + [word] } else { old @words }
+  claim identical(@puzzle, old @puzzle)
+
+  proof progress.step_keeps_track(@puzzle.goal, @words, @position, word)
+  proof progress.look_ahead_is_exact(@puzzle.goal, @puzzle.words, @words, @position, word)
   match @puzzle.judge(@position, word) {
     :fits(next) => {
       @words.push(word)
@@ -30,19 +64,20 @@ pub fn Line.add(edit self, word: Word) -> Refusal? {
 
 // Removes the last word, and returns it.
 pub fn Line.take_back(edit self) -> Word? {
-  removed = try @words.pop()
-  @position = position_after(@words)
-  removed
-}
+  claim result == (old @words).last()
+  claim if result is some(word) { @words + [word] == old @words } else { @words == old @words }
+  claim identical(@puzzle, old @puzzle)
 
-fn position_after(words: [Word]) -> Position {
-  var position = Position {}
-  for word in words {
-    phrase = position.phrase.after(word.kind) else panic("the line isn't grammatical")
-    position = Position { beat: position.beat + word.stresses.size, phrase }
+  removed = try @words.last()
+  var shorter = Line { puzzle: @puzzle }
+  for at, word in @words[..@words.size - 1] {
+    invariant shorter.words == @words[..at] and identical(shorter.puzzle, @puzzle)
+
+    if shorter.add(word) is not none { panic("a word that was accepted is now refused") }
   }
 
-  position
+  self = shorter
+  removed
 }
 
 pub fn Line.points(self) -> Int { @words.sum(word => word.points()) }

@@ -20,6 +20,9 @@ pub type Verdict = fits(Position) | refused(Refusal)
 
 // Judges a word by itself, without looking ahead.
 pub fn Goal.step(self, from: Position, word: Word) -> Verdict {
+  claim never panics
+  claim if result is :fits(to) { from.beat < to.beat <= @pattern.size }
+
   phrase = from.phrase.after(word.kind) else return :refused(:grammar)
   if word.stresses.size > @pattern.size - from.beat { return :refused(:too_long) }
   beat = from.beat + word.stresses.size
@@ -32,19 +35,41 @@ pub fn Goal.step(self, from: Position, word: Word) -> Verdict {
   :fits(Position { beat, phrase })
 }
 
+// Some run of these words, each of which fits, goes from here to the last beat.
+pub spec fn reaches_end(goal: Goal, words: [Word], from: Position) -> Bool {
+  decreases goal.pattern.size - from.beat
+
+  from.beat == goal.pattern.size or any word in words {
+    goal.step(from, word) is :fits(to) and reaches_end(goal, words, to)
+  }
+}
+
 pub type Puzzle {
   pub readonly goal: Goal,
   pub readonly words: List<Word>,
   // The positions short of the end from which these words can finish the line.
   open: Set<Position>,
 }
+  claim every from: Position {
+    if from.beat < @goal.pattern.size { @open.has(from) == reaches_end(@goal, @words, from) }
+  }
 
 // Every word fills at least one beat, so working back from the last beat settles each position
 // after all that it could lead to.
 pub fn Puzzle.new(take goal: Goal, take words: List<Word>) -> Puzzle {
   var open = Set<Position>()
   for beat in reverse 0..goal.pattern.size {
-    for phrase in Phrase.all {
+    invariant every seen: Position {
+      open.has(seen) == (beat <= seen.beat < goal.pattern.size and reaches_end(goal, words, seen))
+    }
+
+    for at, phrase in Phrase.all {
+      invariant every seen: Position {
+        is_settled =
+          beat < seen.beat < goal.pattern.size or (seen.beat == beat and Int(seen.phrase) < at)
+        open.has(seen) == (is_settled and reaches_end(goal, words, seen))
+      }
+
       from = Position { beat, phrase }
       if words.any(word => look_ahead(goal, open, from, word) is :fits(_)) { open.add(from) }
     }
@@ -64,6 +89,10 @@ fn look_ahead(goal: Goal, open: Set<Position>, from: Position, word: Word) -> Ve
 
 // A word fits only if the line can still be finished after it.
 pub fn Puzzle.judge(self, from: Position, word: Word) -> Verdict {
+  claim (result is :fits(_))
+    == (@goal.step(from, word) is :fits(to) and reaches_end(@goal, @words, to))
+  claim if result is :fits(_) { result == @goal.step(from, word) }
+
   look_ahead(@goal, @open, from, word)
 }
 

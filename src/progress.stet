@@ -1,0 +1,126 @@
+// Proofs that judging a word by the line's position gives the same answers as rules.stet, which
+// looks at the whole line.
+import ./puzzle { Goal, Position, reaches_end }
+import ./rules { Ending, beats, can_be_completed, completes, is_last_line, parse }
+import ./words { Word }
+
+// The position describes these words, and they only fill the pattern if they finish the line.
+pub spec fn stands_at(goal: Goal, line: [Word], position: Position) -> Bool {
+  position.beat <= goal.pattern.size
+    and beats(line) == goal.pattern[..position.beat]
+    and parse(line) == position.phrase
+    and (position.beat == goal.pattern.size) == is_last_line(goal, line)
+}
+
+pub proof fn step_keeps_track(goal: Goal, line: [Word], from: Position, word: Word) {
+  require stands_at(goal, line, from)
+  claim if goal.step(from, word) is :fits(to) { stands_at(goal, line + [word], to) }
+
+  prove (line + [word])[..line.size] == line
+  prove beats(line + [word]) == beats(line) + word.stresses
+}
+
+// The look-ahead never accepts a word that leads nowhere.
+pub proof fn reaching_the_end_completes(
+  goal: Goal,
+  vocabulary: [Word],
+  line: [Word],
+  from: Position,
+) {
+  require stands_at(goal, line, from), reaches_end(goal, vocabulary, from)
+  claim can_be_completed(goal, vocabulary, line)
+  decreases goal.pattern.size - from.beat
+
+  if from.beat == goal.pattern.size {
+    prove completes(goal, vocabulary, line, Ending { words: [] }.words)
+  } else {
+    word = vocabulary.first_where(
+      each => goal.step(from, each) is :fits(next) and reaches_end(goal, vocabulary, next)
+    ) else return
+    :fits(to) = goal.step(from, word) else return
+    step_keeps_track(goal, line, from, word)
+    reaching_the_end_completes(goal, vocabulary, line + [word], to)
+    prove every rest: Ending {
+      if completes(goal, vocabulary, line + [word], rest.words) {
+        completes(goal, vocabulary, line, Ending { words: [word] + rest.words }.words)
+      }
+    } by {
+      prove line + [word] + rest.words == line + ([word] + rest.words)
+    }
+  }
+}
+
+proof fn beginning_parses(line: [Word], rest: [Word]) {
+  claim if parse(line + rest) is not none { parse(line) is not none }
+  decreases rest.size
+
+  if rest.size > 0 {
+    prove (line + rest)[..line.size + rest.size - 1] == line + rest[..rest.size - 1]
+    beginning_parses(line, rest[..rest.size - 1])
+  }
+}
+
+// A word of a finished line fits where it stands.
+pub proof fn used_word_fits(goal: Goal, line: [Word], from: Position, word: Word, rest: [Word]) {
+  require stands_at(goal, line, from), is_last_line(goal, line + [word] + rest)
+  claim goal.step(from, word) is :fits(_)
+
+  beginning_parses(line + [word], rest)
+  prove (line + [word])[..line.size] == line
+  prove beats(line + [word] + rest) == beats(line) + word.stresses + beats(rest)
+  prove if rest.size > 0 { beats(rest).size > 0 }
+}
+
+// The look-ahead never refuses a word that leads somewhere.
+pub proof fn completing_reaches_the_end(
+  goal: Goal,
+  vocabulary: [Word],
+  line: [Word],
+  from: Position,
+  rest: [Word],
+) {
+  require stands_at(goal, line, from), completes(goal, vocabulary, line, rest)
+  claim reaches_end(goal, vocabulary, from)
+  decreases rest.size
+
+  word = rest.first() else return
+  prove line + rest == line + [word] + rest[1..]
+  used_word_fits(goal, line, from, word, rest[1..])
+  :fits(to) = goal.step(from, word) else return
+  step_keeps_track(goal, line, from, word)
+  completing_reaches_the_end(goal, vocabulary, line + [word], to, rest[1..])
+}
+
+// So the words that the look-ahead accepts are exactly those that lead to a finished line.
+pub proof fn look_ahead_is_exact(
+  goal: Goal,
+  vocabulary: [Word],
+  line: [Word],
+  from: Position,
+  word: Word,
+) {
+  require stands_at(goal, line, from)
+  claim (goal.step(from, word) is :fits(to) and reaches_end(goal, vocabulary, to))
+    == can_be_completed(goal, vocabulary, line + [word])
+
+  step_keeps_track(goal, line, from, word)
+  prove every rest: Ending {
+    if completes(goal, vocabulary, line + [word], rest.words) { goal.step(from, word) is :fits(_) }
+  } by {
+    used_word_fits(goal, line, from, word, rest.words)
+  }
+
+  if goal.step(from, word) is :fits(next) {
+    if reaches_end(goal, vocabulary, next) {
+      reaching_the_end_completes(goal, vocabulary, line + [word], next)
+    }
+
+    prove every rest: Ending {
+      if completes(goal, vocabulary, line + [word], rest.words) {
+        reaches_end(goal, vocabulary, next)
+      }
+    } by {
+      completing_reaches_the_end(goal, vocabulary, line + [word], next, rest.words)
+    }
+  }
+}

@@ -1,0 +1,31 @@
+// What a finished line is, in the spec's terms. These definitions are for claims: they look at
+// whole lines, and know nothing of how the game keeps track.
+import ./grammar { Phrase }
+import ./puzzle { Goal }
+import ./words { Stress, Word }
+
+pub spec fn beats(line: [Word]) -> [Stress] { line.flat_map(word => word.stresses) }
+
+pub spec fn parse(line: [Word]) -> Phrase? {
+  last = line.last() else return :start
+  (try parse(line[..line.size - 1])).after(last.kind)
+}
+
+// The stored stresses fill the pattern exactly, the last word rhymes, and it's a sentence.
+pub spec fn is_last_line(goal: Goal, line: [Word]) -> Bool {
+  beats(line) == goal.pattern
+    and (line.last() is some(last) and last.rhyme == goal.rhyme)
+    and (parse(line) is some(phrase) and phrase.is_sentence)
+}
+
+pub spec fn completes(goal: Goal, vocabulary: [Word], line: [Word], rest: [Word]) -> Bool {
+  (every word in rest { vocabulary.has(word) }) and is_last_line(goal, line + rest)
+}
+
+// A claim about any list covers only those that fit in memory, so the list is wrapped.
+pub spec data Ending { words: List<Word> }
+
+// Some words from the vocabulary, or none at all, would finish the line.
+pub spec fn can_be_completed(goal: Goal, vocabulary: [Word], line: [Word]) -> Bool {
+  any rest: Ending { completes(goal, vocabulary, line, rest.words) }
+}
