@@ -1,0 +1,64 @@
+// A run of poems, each faster than the last, which goes on until a line is lost.
+import random { Rng }
+import ./line { Line }
+import ./poems { Poem }
+import ./round { Percent, Round }
+
+// The sky begins partly filled, so that the first word isn't long in coming.
+const head_start_rows = 6
+
+pub type Game {
+  pub readonly poem: Poem,
+  pub round: Round,
+  // How many poems came before this one.
+  pub readonly level: Size,
+  earlier_points: Int,
+  // The poems that haven't come up since the last shuffle.
+  deck: List<Poem>,
+  rng: Rng,
+}
+
+pub fn Game.new(seed: u64) -> Game {
+  var rng = random.new(seed), deck = List<Poem>()
+  poem = draw(edit deck, edit rng)
+  round = start_round(poem, 0, rng.next())
+  Game { poem, round, level: 0, earlier_points: 0, deck, rng }
+}
+
+// Goes on to the next poem after a win, or to a new game after a loss.
+pub fn Game.advance(edit self) {
+  match @round.outcome() {
+    :playing => return
+    :won => (@level, @earlier_points) = (@level + 1, @score())
+    :lost => (@level, @earlier_points) = (0, 0)
+  }
+
+  @poem = draw(edit @deck, edit @rng)
+  @round = start_round(@poem, @level, @rng.next())
+}
+
+// A line that's lost scores nothing.
+pub fn Game.score(self) -> Int {
+  @earlier_points + if @round.outcome() is :lost { 0 } else { @round.line.points() }
+}
+
+// How long a word takes to fall one row.
+pub fn Game.period(self) -> Duration { max(800ms - 50ms * @level, 300ms) }
+
+fn crowding(level: Size) -> Percent { min(25 + 8 * level, 90) }
+
+fn draw(edit deck: List<Poem>, edit rng: Rng) -> Poem {
+  if deck.is_empty() {
+    deck = poems.all
+    rng.shuffle(edit deck)
+  }
+
+  deck.pop() else panic("there are no poems")
+}
+
+fn start_round(poem: Poem, level: Size, seed: u64) -> Round {
+  line = Line.start(poem.puzzle()) else panic("the vocabulary can't finish this poem")
+  var round = Round(line, crowding(level), seed)
+  for _ in 0..head_start_rows { round.tick() }
+  round
+}
