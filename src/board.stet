@@ -1,0 +1,148 @@
+// Draws the screens of the game. Each is laid out for the smallest terminal that's supported.
+import extra/tui { Frame, Run }
+import ./app { App }
+import ./game { Game }
+import ./round { Round, max_hearts }
+import ./sky
+import ./wording { bad, bold, faint, good, plain, rhyming, say, style_of }
+
+pub const columns = 80
+pub const rows = 23
+
+const poem_top = 2
+const poem_left = sky_left + 2
+const sky_left = (columns - sky.columns) / 2
+const sky_top = 8
+const basket_row = sky_top + sky.rows
+const ground_row = basket_row + 1
+const hint_row = ground_row + 1
+
+pub fn draw(app: App) -> Frame {
+  var frame = Frame.new((columns, rows))
+  match app.mode {
+    :title => draw_title(edit frame)
+    :ready => draw_play(edit frame, app.game, say("Read the poem, and then press Space.", bold))
+    :paused => draw_play(edit frame, app.game, say("Paused. Press Space to go on.", bold))
+    :running => draw_play(edit frame, app.game, latest_news(app.game.round))
+    :round_over => draw_result(edit frame, app.game)
+  }
+
+  frame
+}
+
+fn center(edit frame: Frame, row: Int, runs: [Run]) {
+  frame.put_row((columns - tui.row_width(runs)) / 2, row, runs)
+}
+
+fn draw_title(edit frame: Frame) {
+  frame.put(22, 1, "CATCH", style_of(:verb))
+  frame.put(32, 2, "the", style_of(:article))
+  frame.put(40, 3, "LAST", style_of(:adjective))
+  frame.put(50, 4, "LINE", style_of(:noun))
+  frame.put(49, 5, `\____/`, bold)
+
+  center(edit frame, 7, [
+    say("Four lines of a limerick are written. Catch words to make the fifth."),
+  ])
+  center(edit frame, 9, [say("da   DUM da     da DUM   da    da  DUM  ", faint)])
+  center(edit frame, 10, [
+    say("and  ", style_of(:conjunction)),
+    say("GALloped    ", style_of(:verb)),
+    say("aWAY   ", style_of(:adverb)),
+    say("with  ", style_of(:preposition)),
+    say("a   ", style_of(:article)),
+    say("SPOON", style_of(:noun)),
+  ])
+
+  for at, text in [
+    "Capitals are strong beats, and small letters are weak ones.",
+    "Each word has to fit the grammar and the beat, and leave room",
+    "for the rhyme. Dodge the rest, since each costs you a heart.",
+    "Long words score more, but they're harder to get around.",
+  ] {
+    frame.put(10, 12 + at, text, plain)
+  }
+
+  frame.put_row(10, 17, [say("← →        ", bold), say("run (or a and d)")])
+  frame.put_row(10, 18, [say("↓          ", bold), say("hurry the words down (or s)")])
+  frame.put_row(10, 19, [say("Backspace  ", bold), say("toss out your last word")])
+  center(edit frame, 21, [say("Press Space to begin.", good)])
+}
+
+fn latest_news(round: Round) -> Run? { round.event.map(event => wording.report(event, round.line)) }
+
+fn draw_play(edit frame: Frame, game: Game, news: Run?) {
+  draw_setting(edit frame, game, news)
+  frame.put_row(poem_left, poem_top + 4, wording.last_line(game.round.line))
+  for row, drop in game.round.sky.drops {
+    if drop is some(falling) {
+      frame.put(
+        sky_left + falling.left,
+        sky_top + row,
+        falling.word.shown,
+        style_of(falling.word.kind.part),
+      )
+    }
+  }
+
+  draw_basket(edit frame, game.round)
+  center(edit frame, hint_row, wording.hint(game.round.line))
+}
+
+// Draws the score, the first four lines and the box around the sky, with the news on its floor.
+fn draw_setting(edit frame: Frame, game: Game, news: Run?) {
+  hearts = game.round.hearts
+  frame.put(sky_left, 0, "Limerick {game.level + 1}", bold)
+  center(edit frame, 0, [
+    say(" ♥".repeat(hearts), bad),
+    say(" ·".repeat(max_hearts - hearts), faint),
+  ])
+  score = "Score {game.score().with_commas()}"
+  frame.put(sky_left + sky.columns - score.size, 0, score, bold)
+
+  for at, text in game.poem.lines {
+    frame.put(poem_left + if at < 2 { 0 } else { 2 }, poem_top + at, text, plain)
+  }
+
+  for at, word in game.poem.rhyme_words() {
+    before = game.poem.lines[at].find_last(' ') else panic("a line has only one word")
+    column = game.poem.lines[at][before..].find_bytes(word) else panic("it's the last word")
+    frame.put(poem_left + before + column, poem_top + at, word, rhyming)
+  }
+
+  edge = "─".repeat(sky.columns)
+  frame.put(sky_left - 1, sky_top - 1, "╭{edge}╮", faint)
+  for row in sky_top..ground_row {
+    frame.put(sky_left - 1, row, "│", faint)
+    frame.put(sky_left + sky.columns, row, "│", faint)
+  }
+
+  frame.put(sky_left - 1, ground_row, "╰{edge}╯", faint)
+  if news is some(run) { center(edit frame, ground_row, [say(" "), run, say(" ")]) }
+}
+
+fn draw_basket(edit frame: Frame, round: Round) {
+  inside = "_".repeat(sky.basket_width - 2)
+  frame.put(sky_left + round.basket.left(), basket_row, "\\{inside}/", bold)
+}
+
+fn draw_result(edit frame: Frame, game: Game) {
+  line = game.round.line
+  if game.round.outcome() is :won {
+    draw_setting(edit frame, game, none)
+    frame.put(poem_left, poem_top + 4, line.written(), good)
+    center(edit frame, sky_top + 3, [say("It scans! It rhymes!", good)])
+    center(edit frame, sky_top + 5, wording.last_line(line))
+    center(edit frame, sky_top + 6, [say("{line.points()} points")])
+    center(edit frame, sky_top + 9, [say("Press Space for the next poem.", bold)])
+  } else {
+    draw_setting(edit frame, game, latest_news(game.round))
+    frame.put_row(poem_left, poem_top + 4, wording.last_line(line))
+    finished = game.level.with_noun("limerick", "limericks")
+    center(edit frame, sky_top + 3, [say("The muse has left.", bad)])
+    center(edit frame, sky_top + 5, [
+      say("You finished {finished}, for {game.score().with_commas()} points."),
+    ])
+    center(edit frame, sky_top + 9, [say("Press Space for a new game.", bold)])
+  }
+}

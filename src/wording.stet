@@ -1,0 +1,96 @@
+// How words and beats are shown, and what the game says about them.
+import extra/tui { Color, Run, Style }
+import ./grammar { PartOfSpeech }
+import ./line { Line }
+import ./puzzle { Refusal }
+import ./round { Event }
+import ./words { Stress, Word }
+
+pub const plain = Style {}
+pub const faint = Style { dim: true }
+pub const bold = Style { bold: true }
+pub const good = Style { color: :green, bold: true }
+pub const bad = Style { color: :red, bold: true }
+pub const rhyming = Style { bold: true, underline: true }
+
+// These can be read on a dark background or a light one. None is red or green, since a word's color
+// doesn't say whether to catch it.
+table color(part: PartOfSpeech) -> Color {
+  :noun                                => :numbered(172)
+  :verb                                => :numbered(33)
+  :adjective                           => :numbered(170)
+  :adverb                              => :numbered(37)
+  :preposition                         => :numbered(99)
+  :conjunction or :pronoun or :article => :usual
+}
+
+pub fn style_of(part: PartOfSpeech) -> Style { Style { color: color(part), bold: true } }
+
+pub fn say(text: Str, style: Style = plain) -> Run { Run { text, style } }
+
+table sound(stress: Stress) -> Str {
+  :weak   => "da"
+  :strong => "DUM"
+}
+
+fn chant(stresses: [Stress]) -> Text { stresses.map(stress => sound(stress)).join(" ") }
+
+fn empty_beats(line: Line) -> [Stress] { line.puzzle.goal.pattern[line.position.beat..] }
+
+// The words so far, and then the beats that are still empty.
+pub fn last_line(line: Line) -> List<Run> {
+  var runs = List<Run>()
+  for at, shown in line.shown_words() {
+    runs.push(say("{shown} ", style_of(line.words[at].kind.part)))
+  }
+
+  for stress in empty_beats(line) {
+    runs.push(say(" {sound(stress)} ", Style {
+      reverse: true,
+      dim: stress is :weak,
+      bold: stress is :strong,
+    }))
+
+    runs.push(say(" "))
+  }
+
+  runs
+}
+
+// The next few beats, and the parts of speech that could fill them.
+pub fn hint(line: Line) -> List<Run> {
+  helpful = line.puzzle.helpful_words(line.position)
+  var runs: List<Run> = [
+    say("Next ", faint),
+    say(chant(empty_beats(line).first_items(3)), bold),
+    say(":", faint),
+  ]
+  for part in PartOfSpeech.all {
+    if helpful.any(word => word.kind.part == part) {
+      runs.push(say(" {part.name}", style_of(part)))
+    }
+  }
+
+  runs
+}
+
+// `line` is as the event left it.
+pub fn report(event: Event, line: Line) -> Run {
+  match event {
+    :kept(word) => say("{word.shown} +{word.points()}", good)
+    :tossed(word) => say("Out goes {word.shown}.")
+    :bounced(word, reason) => say("\"{word.shown}\" {explain(reason, word, line)}", bad)
+  }
+}
+
+fn explain(reason: Refusal, word: Word, line: Line) -> Text {
+  match reason {
+    :grammar => "breaks the grammar."
+    :too_long => "is too long for what's left."
+    :off_beat =>
+      "goes {chant(word.stresses)}, not {chant(empty_beats(line).first_items(word.stresses.size))}."
+    :no_rhyme => "would end the line without a rhyme."
+    :unfinished_sentence => "rhymes, but leaves the sentence hanging."
+    :dead_end => "leaves no room for the rhyme."
+  }
+}
