@@ -44,11 +44,11 @@ fn draw_title(edit frame: Frame) {
   center(edit frame, 7, [
     say("Four lines of a limerick are written. Catch words to make the fifth."),
   ])
-  center(edit frame, 9, [say("da   DUM da     da DUM   da    da  DUM  ", faint)])
-  center(edit frame, 10, [
+  frame.put(20, 9, "da   DUM da    da DUM  da    da  DUM", faint)
+  frame.put_row(20, 10, [
     say("and  ", style_of(:conjunction)),
     say("GALloped    ", style_of(:verb)),
-    say("aWAY   ", style_of(:adverb)),
+    say("aWAY  ", style_of(:adverb)),
     say("with  ", style_of(:preposition)),
     say("a   ", style_of(:article)),
     say("SPOON", style_of(:noun)),
@@ -118,7 +118,9 @@ fn draw_setting(edit frame: Frame, game: Game, news: Run?) {
   }
 
   frame.put(sky_left - 1, ground_row, "╰{edge}╯", faint)
-  if news is some(run) { center(edit frame, ground_row, [say(" "), run, say(" ")]) }
+  if news is some(run) {
+    frame.put((columns - run.text.size) / 2 - 1, ground_row, " {run.text} ", run.style)
+  }
 }
 
 fn draw_basket(edit frame: Frame, round: Round) {

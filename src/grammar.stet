@@ -55,6 +55,7 @@ pub table Phrase   | is_sentence: Bool {
   may_have_object  | true   // she juggled
   has_object       | true   // she tickled a goat
   rounded_off      | true   // she galloped away
+  has_manner       | true   // she galloped merrily
 }
 
 // Returns where a word of this kind takes the sentence, or none if it can't come next.
@@ -75,7 +76,7 @@ pub fn Phrase.after(self, kind: Kind) -> Phrase? {
     }
     :needs_quality | :needs_adjective => describe(self, kind)
     :may_have_object => begin_object(kind) else extend(self, kind)
-    :has_verb | :has_object | :rounded_off => extend(self, kind)
+    :has_verb | :has_object | :rounded_off | :has_manner => extend(self, kind)
   }
 }
 
@@ -138,7 +139,8 @@ table extend(phrase: Phrase, kind: Kind) -> Phrase? {
   :has_object                   | :adder            => :object_or_verb
   :has_object                   | :partitive        => :needs_object
   :has_verb or :may_have_object | :direction        => :rounded_off
-  _                             | :manner           => :rounded_off
+  :has_manner                   | :manner           => none
+  _                             | :manner           => :has_manner
   _                             | :preposition      => :needs_object
   _                             | :opener           => :needs_subject
   _                             | :joiner or :adder => :joined

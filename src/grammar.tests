@@ -44,9 +44,10 @@ test "a noun agrees with its article" {
 }
 
 test "words out of place" {
-  expect parse([:opener, :intransitive]) is none                // till galloped
-  expect parse([:pronoun, :intransitive, :indefinite]) is none  // she galloped a
-  expect parse([:pronoun, :intransitive, :partitive]) is none   // she galloped of
+  expect parse([:opener, :intransitive]) is none                     // till galloped
+  expect parse([:pronoun, :intransitive, :indefinite]) is none       // she galloped a
+  expect parse([:pronoun, :intransitive, :partitive]) is none        // she galloped of
+  expect parse([:pronoun, :intransitive, :manner, :manner]) is none  // she went glumly proudly
 }
 
 test "a sentence has a verb, and doesn't end on a word that needs another" (choices: List<u8>) {

@@ -33,8 +33,8 @@ fn play(edit app: App) {
   })
 
   if app.mode is :running {
-    if ui.is_pressed(:left, help: "left") or ui.is_pressed(:char('a')) { app.steer(:left) }
-    if ui.is_pressed(:right, help: "right") or ui.is_pressed(:char('d')) { app.steer(:right) }
+    if ui.is_pressed(:left, help: "run") or ui.is_pressed(:char('a')) { app.steer(:left) }
+    if ui.is_pressed(:right, help: "run") or ui.is_pressed(:char('d')) { app.steer(:right) }
     if ui.is_pressed(:down, help: "hurry") or ui.is_pressed(:char('s')) { app.tick() }
     if ui.is_pressed(:backspace, help: "toss") { app.toss() }
 

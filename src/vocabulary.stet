@@ -123,20 +123,22 @@ table rhymed(rhyme: Rhyme, kind: Kind) -> Str {
     ZOO SHOE GNU SHREW ca-NOE ka-ZOO tat-TOO
     kan-ga-ROO cock-a-TOO HUL-la-ba-LOO DID-ger-i-DOO
     """
-  :zoo    | :substance    => "GLUE STEW GOO sham-POO bam-BOO fon-DUE"
+  :zoo    | :substance    => "STEW sham-POO fon-DUE"
+  :zoo    | :plural       => "GLUE GOO bam-BOO"
   :zoo    | :adjective    => "BLUE NEW o-ver-DUE"
   :zoo    | :intransitive => "FLEW with-DREW"
 
   :train  | :singular     => "TRAIN DRAIN CRANE BRAIN CHAIN PLANE CANE re-FRAIN"
-  :train  | :substance    => "RAIN GRAIN cham-PAGNE"
-  :train  | :plural       => "dis-DAIN"
+  :train  | :substance    => "GRAIN cham-PAGNE"
+  :train  | :plural       => "RAIN dis-DAIN"
   :train  | :adjective    => "VAIN PLAIN in-SANE ur-BANE"
 
   :queen  | :singular     => """
     QUEEN BEAN ma-CHINE sar-DINE tu-REEN ra-VINE
     tram-po-LINE tam-bou-RINE sub-ma-RINE tan-ger-INE
     """
-  :queen  | :substance    => "cui-SINE gas-o-LINE"
+  :queen  | :substance    => "cui-SINE"
+  :queen  | :plural       => "gas-o-LINE"
   :queen  | :adjective    => "GREEN CLEAN MEAN se-RENE"
 
   :peas   | :singular     => "SNEEZE BREEZE WHEEZE tra-PEZE"

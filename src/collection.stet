@@ -1,0 +1,61 @@
+// The finished limericks, and the file that they're saved in.
+import io
+import json { Json }
+import settings
+
+pub data Limerick { lines: [Text; 5], points: Size }
+
+// The oldest comes first.
+pub data Collection { limericks: List<Limerick> = [] }
+
+pub Collection is Json { is_saved = true }
+
+// A limerick that's already there isn't added again, so a save can safely be repeated.
+pub fn Collection.add(edit self, finished: [Limerick]) {
+  // Nothing is lost, changed or moved, and nothing else is added.
+  claim @limericks.size >= (old @limericks).size
+    and @limericks[..(old @limericks).size] == old @limericks
+  claim every limerick in finished { @limericks.has(limerick) }
+  claim every limerick in @limericks { (old @limericks).has(limerick) or finished.has(limerick) }
+
+  for limerick in finished { @limericks.push_unique(limerick) }
+}
+
+pub fn folder() -> Path {
+  settings.path("XDG_DATA_HOME/lastline")
+    else settings.path("HOME/.local/share/lastline")
+    else fail settings.invalid("HOME", "it isn't set")
+}
+
+pub fn file_in(folder: Path) -> Path { "{folder}/collection.json" }
+
+// A file that can't be understood is a failure and not an empty collection, or a save would erase
+// it.
+fn parse(contents: [u8]?) -> Collection {
+  json.decode_saved<Collection>(contents else return Collection {})
+}
+
+pub fn load(folder: Path) -> Collection {
+  contents = io.read(file_in(folder)) catch io.Error { reason: :missing, .. } {
+    return Collection {}
+  }
+
+  parse(contents)
+}
+
+// The screen stands still while a save waits for another game's.
+const longest_wait = 2s
+
+// Adds these to the file, and returns all that it then holds, which includes other games'
+// limericks.
+pub fn save(folder: Path, finished: [Limerick]) -> Collection {
+  io.make_folders(folder)
+  var latest = Collection {}
+  io.update(file_in(folder), wait: longest_wait, contents => {
+    latest = parse(contents)
+    latest.add(finished)
+    json.pretty(json.encode(latest)).into_bytes()
+  })
+
+  latest
+}

@@ -1,0 +1,46 @@
+import sim
+import system { FakeDisk }
+import tasks
+
+with Fs, Disk, FileInfo, FileControl = FakeDisk.new()
+
+fn limerick(ending: Str) -> Limerick { Limerick { lines: ["a", "b", "c", "d", ending], points: 7 } }
+
+fn endings() -> List<Text> { load("data").limericks.map(each => each.lines[4]) }
+
+test "limericks are kept in order, and once each" {
+  expect endings().is_empty()
+  _ = save("data", [limerick("one"), limerick("two")])
+  expect save("data", [limerick("one"), limerick("three")]) == load("data")
+  expect endings() == ["one", "two", "three"]
+}
+
+test "a file that can't be understood is left alone" {
+  contents = each(
+    "",
+    "shopping list",
+    `{"limericks":[{"lines":["a"],"points":1}]}`,
+    `{"limericks":[],"newer":1}`,
+  )
+  io.make_folders("data")
+  io.save("data/collection.json", contents)
+  expect load("data") fails json.Error { .. }
+  expect save("data", [limerick("one")]) fails json.Error { .. }
+  expect io.read_text("data/collection.json") == contents
+}
+
+test "games that save at the same time keep each other's limericks" {
+  _ = tasks.map(["one", "two", "three"], ending => save("data", [limerick(ending)]))
+  expect endings().sorted() == ["one", "three", "two"]
+}
+
+test "crashes, a failing disk and a power cut lose nothing that was saved" {
+  _ = save("data", [limerick("old")])
+  is_saved = simulate(() => sim.with_crashes(() => {
+    _ = save("data", [limerick("new")]) catch _ { return false }
+    true
+  }))
+
+  Disk.restart(Sim.below(9))
+  expect endings() == ["old", "new"] or (not is_saved and endings() == ["old"])
+}
