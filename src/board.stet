@@ -24,7 +24,7 @@ pub fn draw(app: App) -> Frame {
     :ready => draw_play(edit frame, app.game, say("Read the poem, and then press Space.", bold))
     :paused => draw_play(edit frame, app.game, say("Paused. Press Space to go on.", bold))
     :running => draw_play(edit frame, app.game, latest_news(app.game.round))
-    :round_over => draw_result(edit frame, app.game)
+    :round_over => draw_result(edit frame, app.game, app.save_problem)
   }
 
   frame
@@ -128,10 +128,16 @@ fn draw_basket(edit frame: Frame, round: Round) {
   frame.put(sky_left + round.basket.left(), basket_row, "\\{inside}/", bold)
 }
 
-fn draw_result(edit frame: Frame, game: Game) {
+fn draw_result(edit frame: Frame, game: Game, save_problem: Text?) {
   line = game.round.line
   if game.round.outcome() is :won {
-    draw_setting(edit frame, game, none)
+    news = if save_problem is some(reason) {
+      say("Not saved yet: {reason}", bad)
+    } else {
+      say("It's in your collection.")
+    }
+
+    draw_setting(edit frame, game, news)
     frame.put(poem_left, poem_top + 4, line.written(), good)
     center(edit frame, sky_top + 3, [say("It scans! It rhymes!", good)])
     center(edit frame, sky_top + 5, wording.last_line(line))

@@ -1,5 +1,6 @@
 // A run of poems, each faster than the last, which goes on until a line is lost.
 import random { Rng }
+import ./collection { Limerick }
 import ./line { Line }
 import ./poems { Poem }
 import ./round { Percent, Round }
@@ -40,6 +41,15 @@ pub fn Game.advance(edit self) {
 // A line that's lost scores nothing.
 pub fn Game.score(self) -> Int {
   @earlier_points + if @round.outcome() is :lost { 0 } else { @round.line.points() }
+}
+
+// The poem with the line so far.
+pub fn Game.limerick(self) -> Limerick {
+  [first, second, third, fourth] = @poem.lines
+  Limerick {
+    lines: [first, second, third, fourth, @round.line.written()],
+    points: @round.line.points(),
+  }
 }
 
 // How long a word takes to fall one row.

@@ -3,10 +3,13 @@
 // Catch the Last Line: a game of finishing limericks.
 import cli
 import io
+import json
 import screen_io { ScreenIo }
+import system
 import terminal
 import extra/term_ui as ui
 import ./app { App }
+import ./collection
 import ./view
 
 // Run beneath falling words to finish a limerick.
@@ -15,13 +18,37 @@ data Options is cli.Cli {}
 // How long the program has to finish after a signal such as SIGTERM.
 const time_to_stop = 5s
 
+fn save(folder: Path, edit app: App) {
+  latest = collection.save(folder, app.unsaved) catch e {
+    reason: Text = match e {
+      io.Error(problem) => "{problem.reason}"
+      json.Error(_) => "the collection's file is damaged"
+    }
+
+    return app.note_save_failed(reason)
+  }
+
+  app.note_saved(latest)
+}
+
+// Each new limerick is saved at once. After a failure the game goes on, and the save is tried again
+// with the next limerick and at the end.
+fn autosave(folder: Path, edit app: App) {
+  if not app.unsaved.is_empty() and ui.after("save {app.unsaved.size}", 0ms) {
+    save(folder, edit app)
+  }
+}
+
 // Takes over the terminal, runs the view until it ends, and then puts the terminal back.
-fn run_on_screen(edit app: App) -> ui.Ending {
+fn run_on_screen(folder: Path, edit app: App) -> ui.Ending {
   (ending, received) = terminal.full_screen(time_to_stop, screen => with ScreenIo = screen.io() {
     ui.run(
       edit app,
       ui.Options { uses_mouse: false },
-      (edit draft, edit provider) => with ui.View = edit provider { view.show(edit draft) },
+      (edit draft, edit provider) => with ui.View = edit provider {
+        view.show(edit draft)
+        autosave(folder, edit draft)
+      },
     )
   })
 
@@ -30,10 +57,9 @@ fn run_on_screen(edit app: App) -> ui.Ending {
   ending
 }
 
-fn main() -> u8 {
-  _ = cli.read<Options>("lastline") catch e { return cli.report(e) }
-  var app = App(Random.bytes(8).load_le64(0))
-  ending = run_on_screen(edit app) catch e {
+// Returns the exit code.
+fn play(folder: Path, edit app: App) -> u8 {
+  ending = run_on_screen(folder, edit app) catch e {
     return io.report(1, "lastline: can't use the terminal: {e}")
   }
 
@@ -41,4 +67,20 @@ fn main() -> u8 {
     :quit => 0
     :interrupted => 130  // as a shell reports Ctrl-C
   }
+}
+
+fn main() -> u8 {
+  _ = cli.read<Options>("lastline") catch e { return cli.report(e) }
+  folder = collection.folder() catch e { return io.report(2, "lastline: {e}") }
+  saved = collection.load(folder) catch e {
+    return io.report(1, "lastline: can't read {collection.file_in(folder).display()}: {e}")
+  }
+
+  var app = App(Random.bytes(8).load_le64(0), saved)
+  exit_code = play(folder, edit app)
+  if not app.unsaved.is_empty() { save(folder, edit app) }
+  problem = app.save_problem else return exit_code
+
+  for limerick in app.unsaved { Console.print("{limerick.lines.join("\n")}\n") }
+  io.report(1, "lastline: the limericks above couldn't be saved: {system.unquoted_line(problem)}")
 }

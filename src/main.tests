@@ -1,38 +1,137 @@
-// These tests run the real main on a fake terminal. Time is simulated, so waiting takes no time.
+// These tests run the real main on a simulated machine, where waiting takes no time.
 import sockets { FakeSignals }
-import system { FakeEnv, FakeLog, FakeStdin, FakeStdout }
+import system { FakeDisk, FakeEnv, FakeLog, FakeStdin, FakeStdout }
+import tasks
 import unix { FakeTerminal }
+import extra/tui
+import server/scenarios {
+  HostProcess, main_host, read_file, run_command, start_command, write_file,
+}
+import /test/bot
+import ./collection { Collection }
 
-with Env = FakeEnv.new(),
-  Log = FakeLog.new(),
-  Signals = FakeSignals.new(),
-  Stdin = FakeStdin { input: [], stays_open: true },
-  Stdout, Console = FakeStdout.new(),
-  Terminal = FakeTerminal.new()
+const file = "/home/ann/.local/share/lastline/collection.json"
 
-test "q quits, and the terminal is put back" {
-  // If the q were lost, the program would rightly keep running.
-  run_as_written()
-  Stdin.after(1s, " ")
-  Stdin.after(2s, "q")
-  expect main() == 0 and Terminal.mode is :normal
-  expect Stdout.out.contains("Limerick")
+fn at_home(scene: fn()) {
+  scenarios.run(main, autostart: false, settings: ["HOME=/home/ann"], scene)
 }
 
-test "Ctrl-C isn't a success" {
-  run_as_written()
-  Stdin.after(1s, "\x03")
-  expect main() == 130
+fn screen(game: HostProcess) -> Text {
+  _ = tasks.sleep(100ms)
+  var pane = tui.Pane.new(80, 24, 0)
+  _ = pane.push(game.terminal_output().bytes)
+  pane.frame(0).text()
 }
 
-test "the terminal is put back after SIGTERM" {
-  run_as_written()  // If the signal were lost, the program would rightly keep running.
-  Signals.after(1s, :term)
+// Starts the program, and pauses it in its first poem.
+fn start_game() -> HostProcess {
+  game = start_command("", has_terminal: true)
+  expect screen(game).contains("Press Space to begin")
+  game.type_text("   ")
+  game
+}
+
+// Plays until a line is finished, and returns its poem's first line.
+fn finish_limerick(game: HostProcess) -> Text {
+  first_line = screen(game).lines()[2].trim() + ""
+  loop {
+    shown = screen(game)
+    if not shown.contains(first_line) { return first_line }
+    game.type_text(bot.next_keys(shown))
+  }
+}
+
+fn saved_first_lines(path: Str = file) -> List<Text> {
+  contents = read_file(path) else return []
+  json.decode<Collection>(contents).limericks.map(limerick => limerick.lines[0])
+}
+
+test "a finished limerick is saved at once, so a kill doesn't lose it" with scenarios {
+  at_home(() => {
+    game = start_game()
+    first_line = finish_limerick(game)
+    game.signal(:kill)
+    expect saved_first_lines() == [first_line]
+  })
+}
+
+test "two games at once both add to the collection" with scenarios {
+  at_home(() => {
+    games = [start_game(), start_game()]
+    first_lines = tasks.map(games, game => finish_limerick(game))
+    expect saved_first_lines().sorted() == first_lines.sorted()
+  })
+}
+
+test "XDG_DATA_HOME chooses the folder" with scenarios {
+  scenarios.run(main, autostart: false, settings: ["HOME=/home/ann", "XDG_DATA_HOME=/data"], () => {
+    first_line = finish_limerick(start_game())
+    expect saved_first_lines("/data/lastline/collection.json") == [first_line]
+  })
+}
+
+test "a save that failed is tried again at the end" with scenarios {
+  at_home(() => {
+    game = start_game()
+    main_host().edit_disk(disk => disk.free_bytes = 0)
+    first_line = finish_limerick(game)
+    expect saved_first_lines().is_empty()
+
+    main_host().edit_disk(disk => disk.free_bytes = 1 << 20)
+    if each(true, false) { game.type_text("q") } else { game.signal(:term) }
+    expect game.wait_for_exit(10s) is not none and saved_first_lines() == [first_line]
+  })
+}
+
+test "a limerick that can't be saved at all is printed" with scenarios {
+  at_home(() => {
+    game = start_game()
+    main_host().edit_disk(disk => disk.free_bytes = 0)
+    first_line = finish_limerick(game)
+    game.type_text("q")
+    expect game.wait_for_exit(10s) == 1
+    expect screen(game).contains(first_line) and screen(game).contains("couldn't be saved")
+  })
+}
+
+test "a damaged collection is reported, and left alone" with scenarios {
+  at_home(() => {
+    write_file(file, "shopping list")
+    result = run_command("")
+    expect result.exit_code == 1
+      and result.stderr.contains("can't read")
+      and result.stderr.contains(file)
+    expect read_file(file) == "shopping list"
+  })
+}
+
+test "q quits, Ctrl-C isn't a success, and neither saves an unfinished line" with scenarios {
+  (key, exit_code) = each(("q", 0), ("\x03", 130))
+  at_home(() => {
+    game = start_game()
+    game.type_text(key)
+    expect game.wait_for_exit(1s) == exit_code and read_file(file) is none
+  })
+}
+
+test "it says so if there's no terminal" with scenarios {
+  at_home(() => {
+    result = run_command("")
+    expect result.exit_code == 1 and result.stderr.contains("can't use the terminal")
+  })
+}
+
+test "the terminal is put back after q or SIGTERM"
+    with Env = FakeEnv { vars: Map.of_pairs([("HOME", "home")]), arguments: [] },
+      Fs, Disk, FileInfo, FileControl = FakeDisk.new(),
+      Log = FakeLog.new(),
+      Signals = FakeSignals.new(),
+      Stdin = FakeStdin { input: [], stays_open: true },
+      Stdout, Console = FakeStdout.new(),
+      Terminal = FakeTerminal.new() {
+  run_as_written()  // If the key or the signal were lost, the program would rightly keep running.
+  is_signal = each(true, false)
+  if is_signal { Signals.after(1s, :term) } else { Stdin.after(1s, "q") }
   _ = main()
-  expect Terminal.mode is :normal and Signals.exit_signal == :term
-}
-
-test "it says so if there's no terminal" {
-  Terminal.attached = false
-  expect main() == 1 and Log.lines.any(line => line.contains("can't use the terminal"))
+  expect Terminal.mode is :normal and (Signals.exit_signal == :term) == is_signal
 }

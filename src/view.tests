@@ -1,4 +1,5 @@
 // A Session runs the view with no terminal.
+import ./collection { Collection }
 import ./player { Aim }
 
 const left = "\x1b[D"
@@ -8,7 +9,9 @@ const backspace = "\x7f"
 
 type Table { app: App, session: ui.Session }
 
-fn Table.new(seed: u64 = 1) -> Table { Table { app: App(seed), session: ui.Session.new((80, 24)) } }
+fn Table.new(seed: u64 = 1) -> Table {
+  Table { app: App(seed, Collection {}), session: ui.Session.new((80, 24)) }
+}
 
 // Returns the text on the screen after these keys are typed.
 fn Table.press(edit self, keys: Str) -> Text {
@@ -121,4 +124,13 @@ test "any keys work at any size, and q quits" (columns: u8, rows: u8, choices: [
 
   _ = game.press("q")
   expect game.session.has_quit()
+}
+
+test "a finished limerick is collected, and the player is told if it isn't saved" {
+  var game = Table()
+  _ = game.press("  ")
+  expect game.finish_round(:catch_helpful).contains("It's in your collection")
+  expect game.app.collection.limericks == [game.app.game.limerick()]
+  game.app.note_save_failed("the disk is full")
+  expect game.press("").contains("Not saved yet: the disk is full")
 }
