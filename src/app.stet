@@ -8,6 +8,8 @@ pub type Mode = title | ready | running | paused | round_over
 pub type App {
   pub readonly game: Game,
   pub readonly mode: Mode = :title,
+  // Whether the collection covers the game.
+  pub readonly is_browsing: Bool = false,
   pub readonly rows_fallen: Int = 0,
   // It includes those that aren't saved yet.
   pub readonly collection: Frozen<Collection>,
@@ -33,6 +35,13 @@ pub fn App.proceed(edit self) {
 pub fn App.pause(edit self) {
   if @mode is :running { @mode = :paused }
 }
+
+pub fn App.open_collection(edit self) {
+  @pause()
+  @is_browsing = true
+}
+
+pub fn App.close_collection(edit self) { @is_browsing = false }
 
 pub fn App.steer(edit self, direction: Direction) {
   if @mode is :running { @game.round.steer(direction) }

@@ -135,3 +135,16 @@ test "the terminal is put back after q or SIGTERM"
   _ = main()
   expect Terminal.mode is :normal and (Signals.exit_signal == :term) == is_signal
 }
+
+test "the next run shows the collection" with scenarios {
+  at_home(() => {
+    first = start_game()
+    first_line = finish_limerick(first)
+    first.type_text("q")
+    expect first.wait_for_exit(1s) == 0
+
+    second = start_game()
+    second.type_text("c")
+    expect screen(second).contains("1 limerick") and screen(second).contains(first_line)
+  })
+}

@@ -2,6 +2,8 @@
 import extra/term_ui as ui
 import ./app { App, Mode }
 import ./board
+import ./collection { Limerick }
+import ./wording { bad, bold, faint }
 
 // This runs again after every key or timer, so change the state only inside a handler.
 pub fn show(edit app: App) {
@@ -10,6 +12,8 @@ pub fn show(edit app: App) {
     if columns < board.columns or rows <= board.rows {
       ui.text("Make the terminal at least {board.columns} by {board.rows + 1}, or press q to quit.")
       if ui.after("too small", 0ms) { app.pause() }
+    } else if app.is_browsing {
+      browse(edit app)
     } else {
       play(edit app)
     }
@@ -43,5 +47,39 @@ fn play(edit app: App) {
   }
 
   if ui.is_pressed(:char(' '), help: next_step(app.mode)) or ui.is_pressed(:enter) { app.proceed() }
+  if ui.is_pressed(:char('c'), help: "collection") { app.open_collection() }
   ui.key_help()
+}
+
+fn browse(edit app: App) {
+  count = app.collection.limericks.size
+  ui.panel(
+    "Your collection: {count.with_noun("limerick", "limericks")}",
+    height: :fill,
+    padding: (2, 1),
+    () => {
+      if count == 0 {
+        ui.text("Finish a limerick, and it will be kept here.")
+      } else {
+        ui.scroll_list("limericks", count, at => {
+          number = count - at  // The newest comes first.
+          show_limerick(number, app.collection.limericks[number - 1])
+        })
+      }
+    },
+  )
+
+  if app.save_problem is some(reason) { ui.label("Not saved yet: {reason}", style: bad) }
+  if ui.is_pressed(:escape, help: "back") or ui.is_pressed(:char('c')) { app.close_collection() }
+  ui.key_help()
+}
+
+fn show_limerick(number: Int, limerick: Limerick) {
+  ui.column(() => {
+    ui.label("No. {number}, {limerick.points} points", style: faint)
+    [first, second, third, fourth, last] = limerick.lines
+    ui.text("{first}\n{second}\n  {third}\n  {fourth}")
+    ui.label(last, style: bold)
+    ui.label("")
+  })
 }

@@ -134,3 +134,25 @@ test "a finished limerick is collected, and the player is told if it isn't saved
   game.app.note_save_failed("the disk is full")
   expect game.press("").contains("Not saved yet: the disk is full")
 }
+
+test "the collection pauses the game, and Esc goes back" {
+  var game = Table()
+  expect game.press("  c").contains("Finish a limerick, and it will be kept here.")
+  _ = game.wait(1m)
+  expect game.press("\x1b").contains("Paused") and game.app.rows_fallen == 0
+}
+
+test "the collection shows the newest first, and scrolls to the oldest" {
+  limericks = List.filled_by(30, at => Limerick {
+    lines: ["a", "b", "c", "d", "Ending {at + 1}!"],
+    points: 9,
+  })
+
+  var game = Table { ..Table(), app: App(1, Collection { limericks }) }
+  top = game.press("c")
+  expect top.contains("30 limericks")
+    and top.contains("Ending 30!")
+    and not top.contains("Ending 1!")
+  expect game.press("\x1b[F").contains("Ending 1!")
+  expect game.press("c").contains("Press Space to begin")
+}
