@@ -147,10 +147,12 @@ fn draw_result(edit frame: Frame, game: Game, save_problem: Text?) {
     draw_setting(edit frame, game, latest_news(game.round))
     frame.put_row(poem_left, poem_top + 4, wording.last_line(line))
     finished = game.level.with_noun("limerick", "limericks")
-    center(edit frame, sky_top + 3, [say("The muse has left.", bad)])
-    center(edit frame, sky_top + 5, [
+    center(edit frame, sky_top + 2, [say("The muse has left.", bad)])
+    center(edit frame, sky_top + 3, [
       say("You finished {finished}, for {game.score().with_commas()} points."),
     ])
-    center(edit frame, sky_top + 9, [say("Press Space for a new game.", bold)])
+    center(edit frame, sky_top + 6, [say("It might have ended:", faint)])
+    center(edit frame, sky_top + 7, [say(game.possible_ending().written())])
+    center(edit frame, sky_top + 10, [say("Press Space for a new game.", bold)])
   }
 }

@@ -1,6 +1,7 @@
 // A run of poems, each faster than the last, which goes on until a line is lost.
 import random { Rng }
 import ./collection { Limerick }
+import ./dropper
 import ./line { Line }
 import ./poems { Poem }
 import ./round { Percent, Round }
@@ -50,6 +51,20 @@ pub fn Game.limerick(self) -> Limerick {
     lines: [first, second, third, fourth, @round.line.written()],
     points: @round.line.points(),
   }
+}
+
+// One way to finish the line so far, to show to a player who has lost it.
+pub fn Game.possible_ending(self) -> Line {
+  claim result.is_accepted()
+
+  // With a copy of the generator, it's the same each time it's asked for.
+  var line = copy @round.line, rng = copy @rng
+  while not line.is_accepted() {
+    word = dropper.helpful(line, [], edit rng)
+    if line.add(word) is not none { panic("a helpful word was refused") }
+  }
+
+  line
 }
 
 // How long a word takes to fall one row.

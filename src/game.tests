@@ -45,3 +45,10 @@ test "every poem comes up before any is repeated, and the pace levels off" {
 
   expect seen.size == poems.all.size and game.period() == 300ms
 }
+
+test "the ending that's suggested keeps the player's words" {
+  var game = Game(5)
+  while game.round.line.words.size < 2 { play_row(edit game.round, :catch_helpful) }
+  ending = game.possible_ending()
+  expect ending.is_accepted() and ending.words[..2] == game.round.line.words
+}

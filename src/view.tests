@@ -101,6 +101,7 @@ test "a loss says what went wrong, and leads to a new game" {
   screen = game.finish_round(:catch_harmful)
   some(:bounced(word, _)) = game.app.game.round.event else panic("nothing bounced")
   expect screen.contains("You finished 0 limericks") and screen.contains("\"{word.shown}\"")
+  expect screen.contains(game.app.game.possible_ending().written()) and game.app.unsaved.is_empty()
   expect game.press(" ").contains("♥ ♥ ♥")
 }
 
