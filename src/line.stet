@@ -50,7 +50,6 @@ pub fn Line.add(edit self, word: Word) -> Refusal? {
   claim @words == if result is none { old @words + [word] } else { old @words }
   claim identical(@puzzle, old @puzzle)
 
-  proof progress.step_keeps_track(@puzzle.goal, @words, @position, word)
   proof progress.look_ahead_is_exact(@puzzle.goal, @puzzle.words, @words, @position, word)
   match @puzzle.judge(@position, word) {
     :fits(next) => {

@@ -12,14 +12,6 @@ pub spec fn stands_at(goal: Goal, line: [Word], position: Position) -> Bool {
     and (position.beat == goal.pattern.size) == is_last_line(goal, line)
 }
 
-pub proof fn step_keeps_track(goal: Goal, line: [Word], from: Position, word: Word) {
-  require stands_at(goal, line, from)
-  claim if goal.step(from, word) is :fits(to) { stands_at(goal, line + [word], to) }
-
-  prove (line + [word])[..line.size] == line
-  prove beats(line + [word]) == beats(line) + word.stresses
-}
-
 // The look-ahead never accepts a word that leads nowhere.
 pub proof fn reaching_the_end_completes(
   goal: Goal,
@@ -38,14 +30,11 @@ pub proof fn reaching_the_end_completes(
       each => goal.step(from, each) is :fits(next) and reaches_end(goal, vocabulary, next)
     ) else return
     :fits(to) = goal.step(from, word) else return
-    step_keeps_track(goal, line, from, word)
     reaching_the_end_completes(goal, vocabulary, line + [word], to)
     prove every rest: Ending {
       if completes(goal, vocabulary, line + [word], rest.words) {
         completes(goal, vocabulary, line, Ending { words: [word] + rest.words }.words)
       }
-    } by {
-      prove line + [word] + rest.words == line + ([word] + rest.words)
     }
   }
 }
@@ -54,10 +43,7 @@ proof fn beginning_parses(line: [Word], rest: [Word]) {
   claim if parse(line + rest) is not none { parse(line) is not none }
   decreases rest.size
 
-  if rest.size > 0 {
-    prove (line + rest)[..line.size + rest.size - 1] == line + rest[..rest.size - 1]
-    beginning_parses(line, rest[..rest.size - 1])
-  }
+  if rest.size > 0 { beginning_parses(line, rest[..rest.size - 1]) }
 }
 
 // A word of a finished line fits where it stands.
@@ -66,9 +52,6 @@ pub proof fn used_word_fits(goal: Goal, line: [Word], from: Position, word: Word
   claim goal.step(from, word) is :fits(_)
 
   beginning_parses(line + [word], rest)
-  prove (line + [word])[..line.size] == line
-  prove beats(line + [word] + rest) == beats(line) + word.stresses + beats(rest)
-  prove if rest.size > 0 { beats(rest).size > 0 }
 }
 
 // The look-ahead never refuses a word that leads somewhere.
@@ -84,10 +67,8 @@ pub proof fn completing_reaches_the_end(
   decreases rest.size
 
   word = rest.first() else return
-  prove line + rest == line + [word] + rest[1..]
   used_word_fits(goal, line, from, word, rest[1..])
   :fits(to) = goal.step(from, word) else return
-  step_keeps_track(goal, line, from, word)
   completing_reaches_the_end(goal, vocabulary, line + [word], to, rest[1..])
 }
 
@@ -103,7 +84,6 @@ pub proof fn look_ahead_is_exact(
   claim (goal.step(from, word) is :fits(to) and reaches_end(goal, vocabulary, to))
     == can_be_completed(goal, vocabulary, line + [word])
 
-  step_keeps_track(goal, line, from, word)
   prove every rest: Ending {
     if completes(goal, vocabulary, line + [word], rest.words) { goal.step(from, word) is :fits(_) }
   } by {

@@ -59,6 +59,7 @@ pub type Puzzle {
 pub fn Puzzle.new(take goal: Goal, take words: List<Word>) -> Puzzle {
   var open = Set<Position>()
   for beat in reverse 0..goal.pattern.size {
+    // The later beats are settled, and nothing else has been added.
     invariant every seen: Position {
       open.has(seen) == (beat <= seen.beat < goal.pattern.size and reaches_end(goal, words, seen))
     }
