@@ -47,7 +47,10 @@ fn play(edit app: App) {
   }
 
   if ui.is_pressed(:char(' '), help: next_step(app.mode)) or ui.is_pressed(:enter) { app.proceed() }
-  if ui.is_pressed(:char('c'), help: "collection") { app.open_collection() }
+
+  // During play, the help has no room for this key.
+  help = if app.mode is :running { "" } else { "collection" }
+  if ui.is_pressed(:char('c'), help: help) { app.open_collection() }
   ui.key_help()
 }
 

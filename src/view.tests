@@ -157,3 +157,8 @@ test "the collection shows the newest first, and scrolls to the oldest" {
   expect game.press("\x1b[F").contains("Ending 1!")
   expect game.press("c").contains("Press Space to begin")
 }
+
+test "the help fits the smallest terminal" {
+  var game = Table()
+  expect game.press(each("", " ", "  ", "   ", "c")).contains("q quit")
+}
