@@ -13,3 +13,19 @@
 4. I can reach any word, and I can dodge any word.
 5. A longer word always scores more, and is wider.
 6. A limerick that I finish goes into my collection, and nothing that's there is ever lost.
+
+## Other rules
+- A word is caught if any of its letters touches the basket.
+- A word has one stored stress, even one such as "old" that could be said either way.
+- The words that end a poem's first two lines don't fall in it, and only its hero's pronouns do.
+- "a" becomes "an" by itself, and scores as "a".
+- Tossing a word costs no heart, and takes back its points.
+- Each poem begins with three hearts. Losing them ends the game, and that line scores nothing.
+- Words take 0.8 s to fall a row at first. Each limerick takes 0.05 s off that, down to 0.3 s, and
+  makes the sky more crowded.
+- All the poems come up, in a random order, before any is repeated.
+- Opening the collection, or making the terminal too small, pauses the game.
+- The collection holds the same limerick only once. A game in progress isn't saved.
+- If a save fails, the game says so, and tries again at the next limerick and on leaving. What still
+  can't be saved is printed, and the exit code is 1.
+- If the collection's file can't be read, the game doesn't start, and leaves the file alone.
