@@ -1,4 +1,11 @@
+import ./ear
 import ./puzzle { Position }
+
+fn spellings_in(line: Str) -> List<Text> {
+  line.words().map(word => word.trim_chars(ascii_set(".,!?;:\"")).lower_ascii())
+}
+
+fn end_word(line: Str) -> Text { spellings_in(line).last() else panic("the line is blank") }
 
 test "a poem's words suit its hero, and leave out the rhymes that it has used" {
   spellings = all[0].words().map(word => word.spelling())
@@ -14,6 +21,58 @@ test "a poem's rhyme is the one that its first two lines end with" {
     known = vocabulary.all.filter(word => poem.rhyme_words().has(word.spelling()))
     expect known.all(word => word.rhyme == poem.rhyme)
   }
+}
+
+test "both of a poem's end words have its rhyme, even if they aren't in the vocabulary" {
+  for poem in all {
+    for line in poem.lines[..2] {
+      expect (line, ear.rhyme_of(end_word(line))) == (line, some(poem.rhyme))
+    }
+  }
+}
+
+fn hero_named_by(word: Str) -> Hero? {
+  if "he him his man vicar".words().has(word) { return :man }
+  if "she her lady queen duchess countess".words().has(word) { return :woman }
+  none
+}
+
+test "a poem's text says who its hero is, and never says otherwise" {
+  for poem in all {
+    named = spellings_in(poem.lines.join(" ")).filter_map(word => hero_named_by(word))
+    expect (poem.lines[0], Set.of(named).keys()) == (poem.lines[0], [poem.hero])
+  }
+}
+
+test "a poem's puzzle has the whole vocabulary but its end words, and its hero's pronouns" {
+  for poem in all {
+    used = [end_word(poem.lines[0]), end_word(poem.lines[1])]
+    pronouns = match poem.hero {
+      :man => [Word("he", :pronoun), Word("his", :definite)]
+      :woman => [Word("she", :pronoun), Word("her", :definite)]
+    }
+
+    puzzle = poem.puzzle()
+    expect puzzle.words == vocabulary.all.filter(word => not used.has(word.spelling())) + pronouns
+    expect puzzle.goal.rhyme == poem.rhyme
+  }
+}
+
+test "the vocabulary has no pronoun that could disagree with a hero" {
+  expect not vocabulary.all.any(word => "he his she her".words().has(word.spelling()))
+}
+
+test "a last line has a limerick's three feet, and trails off only if its rhyme does" {
+  for poem in all {
+    beats =
+      poem.puzzle().goal.pattern.map(stress => if stress is :strong { "/" } else { "." }).join("")
+    feet = if poem.rhyme is :belly | :noodle { "/../../." } else { "/../../" }
+    expect beats == ".{feet}" or beats == "..{feet}"
+  }
+}
+
+test "no two poems begin alike" {
+  expect Set.of(all.map(poem => poem.lines[0])).size == all.size
 }
 
 test "every poem leaves several rhymes to choose from" {

@@ -1,3 +1,4 @@
+import ./ear { endings }
 import ./words { stresses_of }
 
 test "a word is stored once" {
@@ -23,23 +24,6 @@ test "a word can be said in a limerick's beat" {
     expect any at in 0..3 { beat[at..at + word.stresses.size] == word.stresses }
     expect word.stresses.size == 1 or word.stresses.has(:strong)
   }
-}
-
-// The spellings of each sound.
-table endings(rhyme: Rhyme) -> Str {
-  :moon   => "OON UNE"
-  :boat   => "OAT OTE"
-  :sea    => "EE EA KEY BRIE BRIS"
-  :hat    => "AT"
-  :bread  => "BED SHED LED RED FED SPED EAD"
-  :zoo    => "OO OE EW LUE DUE GNU"
-  :train  => "AIN ANE AGNE"
-  :queen  => "EEN EAN ENE INE"
-  :peas   => "EEZE EZE EESE EAS EES KEYS SKIS"
-  :hair   => "AIR AIRE ARE BEAR PEAR BERT"
-  :lake   => "AKE AQUE STEAK"
-  :belly  => "ELly ELi ELli"
-  :noodle => "OOdle Udel EUdal"
 }
 
 test "a word is listed under the rhyme that it ends with, and no other" {
