@@ -1,4 +1,4 @@
-import ./ear { endings }
+import ./ear { chant_of, endings }
 import ./words { stresses_of }
 
 test "a word is stored once" {
@@ -24,6 +24,59 @@ test "a word can be said in a limerick's beat" {
     expect any at in 0..3 { beat[at..at + word.stresses.size] == word.stresses }
     expect word.stresses.size == 1 or word.stresses.has(:strong)
   }
+}
+
+test "a word's stored stresses are the way that it's said" {
+  for word in all {
+    stored = word.stresses.map(stress => if stress is :strong { "DUM" } else { "da" }).join(" ")
+    expect (word.shown, stored) == (word.shown, chant_of(word.spelling()))
+  }
+}
+
+test "a word of one beat is spelled like one syllable" {
+  for word in all.filter(each => each.stresses.size == 1) {
+    // The last e is silent in "prune" and "danced".
+    spelling = word.spelling()
+    sounded = spelling.trim_suffix("ed").trim_suffix("e").trim_suffix("ue")
+    vowel_runs = sounded.split_in(ascii_set("bcdfghjklmnpqrstvwxz")).filter(run => run != "")
+    expect vowel_runs.size <= 1
+  }
+}
+
+const irregular_verbs = """
+  ate became bought fell felt flew found got had met ran sang sat slept spat took went withdrew
+  wrote
+  """
+
+const uncounted_nouns = """
+  asparagus bamboo broccoli camembert confetti despair disdain flair gasoline glee glue goo macaroni
+  rain ravioli spaghetti vermicelli
+  """
+
+// Whether a word of this kind could be spelled this way.
+fn could_be(kind: Kind, spelling: Str) -> Bool {
+  is_past = spelling.ends_with("ed") or irregular_verbs.words().has(spelling)
+  is_plural = spelling.ends_with("s") and not spelling.ends_with("us") and spelling != "rhinoceros"
+  is_uncounted = uncounted_nouns.words().has(spelling)
+
+  match kind {
+    :transitive | :intransitive | :flexible | :linking => is_past
+    :plural => is_plural or is_uncounted
+    :singular | :substance => not (is_plural or is_uncounted)
+    :manner => spelling.ends_with("ly")
+    :indefinite => spelling == "a"
+    :definite => spelling == "the"
+    :adder => spelling == "and"
+    :partitive => spelling == "of"
+    :joiner => "then but".words().has(spelling)
+    :opener => "so till until".words().has(spelling)
+    :pronoun => false
+    :adjective | :direction | :degree | :preposition => true
+  }
+}
+
+test "a word's spelling suits its kind" {
+  expect all.filter(word => not could_be(word.kind, word.spelling())).map(word => word.shown) == []
 }
 
 test "a word is listed under the rhyme that it ends with, and no other" {
