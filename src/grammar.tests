@@ -63,3 +63,98 @@ test "a sentence has a verb, and doesn't end on a word that needs another" (choi
     }
   }
 }
+
+// The same grammar as a book would give it. A name that has no rule is a kind of word. Straight
+// after an object, "and the" begins another object and never a subject, so there `more_but_and`
+// leaves "and" to `after_object`.
+const book = """
+  line = clause | opener clause | joiner clause_or_action | adder clause_or_action
+  clause = subject action
+  clause_or_action = clause | action
+  subject = pronoun | the_thing
+  the_thing = indefinite adjectives one_thing | definite adjectives one_thing
+  the_thing = definite adjectives plural
+  one_thing = singular | substance
+  adjectives = | adjective adjectives
+  action = verb | manner verb
+  verb = transitive object | flexible object | intransitive after_verb | flexible after_verb
+  verb = linking adjective more | linking degree adjective more
+  object = the_thing after_object | adjectives plural after_object
+  object = adjectives substance after_object
+  after_verb = more | direction more
+  after_object = more_but_and | partitive object | adder object | adder action | adder pronoun action
+  more = more_but_and | adder clause_or_action
+  more_but_and = ending | manner ending | manner adder clause_or_action
+  ending = | preposition object | opener clause | joiner clause_or_action
+  """
+
+const rules: Map<Text, List<List<Text>>> = read_rules()
+
+fn read_rules() -> Map<Text, List<List<Text>>> {
+  var found = Map<Text, List<List<Text>>>()
+  for line in book.lines() {
+    (name, some(choices)) = line.cut('=') else panic("a rule has no =")
+    for choice in choices.split('|') {
+      found.get_or_insert(name.trim(), []).push(choice.words().map(part => Text(part)))
+    }
+  }
+
+  found
+}
+
+// Every place where these parts could end, if they began at `from`.
+fn ends_of(parts: [Text], kinds: [Kind], from: Int) -> List<Int> {
+  first = parts.first() else return [from]
+  middles: List<Int> = if rules.get(first) is some(choices) {
+    choices.flat_map(choice => ends_of(choice, kinds, from))
+  } else if kinds.get(from) is some(kind) and kind.name == first {
+    [from + 1]
+  } else {
+    []
+  }
+
+  middles.flat_map(middle => ends_of(parts[1..], kinds, middle))
+}
+
+fn is_in_book(kinds: [Kind]) -> Bool { ends_of(["line"], kinds, 0).has(kinds.size) }
+
+// A run of words that reaches each phrase.
+fn beginnings() -> Map<Phrase, List<Kind>> {
+  var found = Map<Phrase, List<Kind>>()
+  found[:start] = []
+  for _ in Phrase.all {
+    for phrase, kinds in copy found {
+      for kind in Kind.all {
+        if phrase.after(kind) is some(next) and not found.has(next) { found[next] = kinds + [kind] }
+      }
+    }
+  }
+
+  found
+}
+
+// A wrong cell of a table would let a wrong word in, or leave the sentence in the wrong phrase. So
+// each cell is followed by each kind of word, and then by each way that a sentence can be closed.
+test "every cell of the tables agrees with the book" {
+  closings: List<List<Kind>> = [
+    [],
+    [:substance],
+    [:adjective],
+    [:intransitive],
+    [:pronoun, :intransitive],
+    [:substance, :intransitive],
+  ]
+
+  var disputed = List<List<Kind>>()
+  beginning = beginnings().get(each(Phrase.all)) else panic("no words reach this phrase")
+  for kind in Kind.all {
+    for next in [List<Kind>()] + Kind.all.map(each => List.filled(1, each)) {
+      for closing in closings {
+        kinds = beginning + [kind] + next + closing
+        if is_sentence(kinds) != is_in_book(kinds) { disputed.push(kinds) }
+      }
+    }
+  }
+
+  expect disputed == []
+}
