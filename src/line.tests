@@ -1,3 +1,5 @@
+import random
+import ./player { referee_of }
 import ./poems
 import ./puzzle { Goal }
 
@@ -59,4 +61,17 @@ test "any run of helpful words ends in a line that scans and rhymes" (
     .map(stress => if stress is :weak { "da" } else { "DUM" })
   expect line.is_accepted() and beats.join("-") == poem.meter.beats
   expect line.words.last()?.rhyme == poem.rhyme
+}
+
+test "the game and the referee agree on every word, at each step of a line" {
+  var line = Line.start(each(poems.all).puzzle()) else panic("it can't be finished")
+  referee = referee_of(line)
+  var rng = random.new(1)
+  while not referee.accepts(line.words) {
+    helpful = line.puzzle.words.filter(word => referee.welcomes(line.words, word))
+    expect not line.is_accepted() and line.puzzle.helpful_words(line.position) == helpful
+    expect line.add(rng.choice(helpful) else panic("it can't be finished")) is none
+  }
+
+  expect line.is_accepted()
 }

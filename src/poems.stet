@@ -33,7 +33,7 @@ fn last_word(line: Str) -> Text {
 const punctuation = ascii_set(".,!\"")
 
 // The words that fall for this poem. The rhymes that it has already used are left out.
-fn Poem.words(self) -> List<Word> {
+pub fn Poem.words(self) -> List<Word> {
   used = @rhyme_words().map(word => word.lower_ascii())
   var found = vocabulary.all.filter(word => not used.has(word.spelling()))
   found.push(Word(@hero.pronoun, :pronoun))

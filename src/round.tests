@@ -1,4 +1,4 @@
-import ./player { Aim, play_row }
+import ./player { Aim, is_helpful, play_row, referee_of }
 import ./poems
 
 fn start(number: Size, seed: u64, crowding: Percent = 50) -> Round {
@@ -18,7 +18,7 @@ fn play_until(edit round: Round, aim: Aim, is_done: fn(Round) -> Bool) {
 test "a careful player finishes every poem, and loses no heart" {
   var round = start(each(0..poems.all.size), 7)
   play_until(edit round, :catch_helpful, now => now.outcome() is :won)
-  expect round.hearts == max_hearts
+  expect round.hearts == max_hearts and referee_of(round.line).accepts(round.line.words)
 }
 
 test "three bad catches lose the round, and then nothing moves" {
@@ -36,7 +36,7 @@ test "helpful words keep coming to a player who dodges them all, and so do other
   for _ in 0..300 {
     play_row(edit round, :dodge)
     if round.sky.drops[0] is some(drop) {
-      if round.line.welcomes(drop.word) { helpful += 1 } else { harmful += 1 }
+      if is_helpful(round.line, drop.word) { helpful += 1 } else { harmful += 1 }
     }
   }
 
@@ -77,6 +77,6 @@ test "however it's played, a helpful word is in the air" (
       :wait => round.tick()
     }
 
-    expect round.outcome() is :won or round.sky.words().any(word => round.line.welcomes(word))
+    expect round.outcome() is :won or round.sky.words().any(word => is_helpful(round.line, word))
   }
 }

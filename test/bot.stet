@@ -1,7 +1,7 @@
 // Plays a paused game by reading its screen of 80 by 24, for tests of the whole program.
-import /src/line { Line }
 import /src/poems
 import /src/words { Word }
+import ./referee { Referee }
 
 const first_line_row = 2
 const last_line_row = 6
@@ -12,13 +12,13 @@ const basket_row = 20
 // finishes the line, the last key turns to the next poem.
 pub fn next_keys(screen: Str) -> Text {
   rows = screen.lines()
-  line = read_line(rows)
+  (referee, line) = read_line(rows)
   (word_left, shown) = read_sky_row(rows[landing_row])
   if shown.is_empty() { return " s " }
 
   // A step to the left or right is four columns, and the basket is five wide.
   (basket_left, _) = read_sky_row(rows[basket_row])
-  target = if line.welcomes(find(line, shown)) {
+  target = if referee.welcomes(line, find(referee, shown)) {
     word_left / 4
   } else if word_left < 30 {
     15
@@ -30,18 +30,24 @@ pub fn next_keys(screen: Str) -> Text {
   " {(if steps < 0 { "a" } else { "d" }).repeat(steps.abs())}s "
 }
 
-fn read_line(rows: [Str]) -> Line {
+// Returns a referee for the poem that's showing, and the words of the line so far. The pattern is
+// the one on the screen: the words' stresses, and then the empty beats.
+fn read_line(rows: [Str]) -> (Referee, List<Word>) {
   poem = poems.all.first_where(each => each.lines[0] == rows[first_line_row].trim())
     else panic("no poem is showing")
-  var line = Line.start(poem.puzzle()) else panic("it can't be finished")
+  var referee = Referee { pattern: [], rhyme: poem.rhyme, vocabulary: poem.words() }
+  var line = List<Word>()
   for shown in rows[last_line_row].words() {
-    if shown == "da" or shown == "DUM" { break }
-    if line.add(find(line, if shown == "an" { "a" } else { shown })) is not none {
-      panic("{shown} doesn't fit")
+    if shown == "da" or shown == "DUM" {
+      referee.pattern.push(if shown == "da" { :weak } else { :strong })
+    } else {
+      word = find(referee, if shown == "an" { "a" } else { shown })
+      referee.pattern.extend(word.stresses)
+      line.push(word)
     }
   }
 
-  line
+  (referee, line)
 }
 
 // Returns what's between the walls, and its column.
@@ -50,8 +56,6 @@ fn read_sky_row(row: Str) -> (Int, Str) {
   (inside.size - inside.trim_start().size, inside.trim())
 }
 
-fn find(line: Line, shown: Str) -> Word {
-  claim line.puzzle.words.has(result)
-
-  line.puzzle.words.first_where(word => word.shown == shown) else panic("{shown} isn't a word")
+fn find(referee: Referee, shown: Str) -> Word {
+  referee.vocabulary.first_where(word => word.shown == shown) else panic("{shown} isn't a word")
 }

@@ -1,0 +1,43 @@
+// Judges lines for the test players, by a plain search and without the game's look-ahead. It shares
+// only the words and the grammar's tables with the game, and those have tests of their own.
+import /src/grammar { Phrase }
+import /src/words { Rhyme, Stress, Word }
+
+pub data Referee { pattern: List<Stress>, rhyme: Rhyme, vocabulary: List<Word> }
+
+pub fn Referee.accepts(self, line: [Word]) -> Bool {
+  beats(line) == @pattern
+    and line.last()?.rhyme == @rhyme
+    and (parse(line) is some(phrase) and phrase.is_sentence)
+}
+
+// Whether the word, if it came next, would lead to a line that's accepted.
+pub fn Referee.welcomes(self, line: [Word], word: Word) -> Bool {
+  var longer = line + [word], tried = Set<(Int, Phrase)>()
+  @can_finish(edit longer, edit tried)
+}
+
+// `tried` has the number of beats and the phrase of each beginning that has led nowhere.
+fn Referee.can_finish(self, edit line: List<Word>, edit tried: Set<(Int, Phrase)>) -> Bool {
+  filled = beats(line)
+  if filled.size >= @pattern.size { return @accepts(line) }
+  phrase = parse(line) else return false
+  if filled != @pattern[..filled.size] or not tried.add((filled.size, phrase)) { return false }
+
+  for word in @vocabulary {
+    if phrase.after(word.kind) is none { continue }  // This only saves time.
+    line.push(word)
+    if @can_finish(edit line, edit tried) { return true }
+    _ = line.pop()
+  }
+
+  false
+}
+
+fn beats(line: [Word]) -> List<Stress> { line.flat_map(word => word.stresses) }
+
+fn parse(line: [Word]) -> Phrase? {
+  var phrase = Phrase.start
+  for word in line { phrase = try phrase.after(word.kind) }
+  phrase
+}
