@@ -46,7 +46,13 @@ pub fn Round.outcome(self) -> Outcome {
   if @line.is_accepted() { :won } else if @hearts == 0 { :lost } else { :playing }
 }
 
-pub fn Round.steer(edit self, direction: Direction) { @basket.steer(direction) }
+pub fn Round.steer(edit self, direction: Direction) {
+  // The basket moves, and nothing else does.
+  claim @basket == sky.steered(old @basket, direction, 1)
+  claim identical(@line, old @line) and @sky == old @sky and @hearts == old @hearts
+
+  @basket.steer(direction)
+}
 
 // Moves the words down a row, deals with one that lands in the basket, and may drop another.
 pub fn Round.tick(edit self) {

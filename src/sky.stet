@@ -18,10 +18,31 @@ pub type Basket { stop: Stop = last_stop / 2 }
 
 pub fn Basket.new() -> Basket { Basket {} }
 
-pub fn Basket.left(self) -> Size { @stop * stride }
+pub fn Basket.left(self) -> Size {
+  claim result + basket_width <= columns
+
+  @stop * stride
+}
+
+// Where the basket is after this many presses of one key.
+pub spec fn steered(basket: Basket, direction: Direction, presses: Size) -> Basket {
+  match direction {
+    :left => Basket { stop: max(basket.stop - presses, 0) }
+    :right => Basket { stop: min(basket.stop + presses, last_stop) }
+  }
+}
+
+// So a claim about one press carries over to a run of them.
+pub proof fn presses_add_up(basket: Basket, direction: Direction, presses: u8) {
+  claim steered(basket, direction, 0) == basket
+  claim steered(steered(basket, direction, presses), direction, 1)
+    == steered(basket, direction, presses + 1)
+}
 
 // The basket stays where it is at a wall.
 pub fn Basket.steer(edit self, direction: Direction) {
+  claim self == steered(old self, direction, 1)
+
   match direction {
     :left => if @stop > 0 { @stop -= 1 }
     :right => if @stop < last_stop { @stop += 1 }
@@ -30,6 +51,10 @@ pub fn Basket.steer(edit self, direction: Direction) {
 
 // It's enough for one letter to touch the basket.
 pub fn Basket.is_under(self, drop: Drop) -> Bool {
+  claim result == any letter in 0..drop.word.shown.size {
+    @left() <= drop.left + letter < @left() + basket_width
+  }
+
   @left() < drop.right() and drop.left < @left() + basket_width
 }
 
@@ -42,6 +67,18 @@ pub fn Drop.right(self) -> Size { @left + @word.width() }
 pub proof fn can_catch_and_dodge(drop: Drop) {
   claim any stop in 0..=last_stop { Basket { stop }.is_under(drop) }
   claim any stop in 0..=last_stop { not Basket { stop }.is_under(drop) }
+}
+
+// From wherever the basket is, 15 presses of one key are enough to get under any word, and 5 are
+// enough to get clear of it.
+pub proof fn steering_catches_and_dodges(basket: Basket, drop: Drop) {
+  claim any direction: Direction {
+    any presses in 0..=15 { steered(basket, direction, presses).is_under(drop) }
+  }
+
+  claim any direction: Direction {
+    any presses in 0..=5 { not steered(basket, direction, presses).is_under(drop) }
+  }
 }
 
 // A row holds one word at most, so words land one at a time. The top row comes first.
