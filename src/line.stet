@@ -79,7 +79,11 @@ pub fn Line.take_back(edit self) -> Word? {
   removed
 }
 
-pub fn Line.points(self) -> Int { @words.sum(word => word.points()) }
+pub fn Line.points(self) -> Int {
+  claim result == @words.sum(word => word.shown.size * word.shown.size)
+
+  @words.sum(word => word.points())
+}
 
 // Returns the words as they fell, except that "a" becomes "an" before a vowel.
 pub fn Line.shown_words(self) -> List<Text> {

@@ -4,7 +4,7 @@ import ./dropper
 import ./line { Line }
 import ./puzzle { Refusal }
 import ./rules { can_be_completed }
-import ./sky { Basket, Direction, Sky }
+import ./sky { Basket, Direction, Drop, Sky }
 import ./words { Word }
 
 pub const max_hearts = 3
@@ -22,19 +22,29 @@ pub type Round {
   // The latest thing that happened to the line.
   pub readonly event: Event?,
   // How likely a row is to get a word that the rules don't call for.
-  crowding: Percent,
+  pub readonly crowding: Percent,
   rng: Rng,
 }
   claim every drop in @sky.drops {
     if drop is some(falling) { @line.puzzle.words.has(falling.word) }
   }
   // Until the line is finished, a word that leads to a finished line is always in the air.
-  claim @line.is_accepted() or any drop in @sky.drops {
-    drop is some(falling)
-      and can_be_completed(@line.puzzle.goal, @line.puzzle.words, @line.words + [falling.word])
-  }
+  claim @line.is_accepted() or has_hope(@line, @sky)
+
+// There's a word here, and some words could finish the line after it.
+pub spec fn is_helpful(line: Line, drop: Drop?) -> Bool {
+  drop is some(falling)
+    and can_be_completed(line.puzzle.goal, line.puzzle.words, line.words + [falling.word])
+}
+
+pub spec fn has_hope(line: Line, sky: Sky) -> Bool {
+  any drop in sky.drops { is_helpful(line, drop) }
+}
 
 pub fn Round.new(take line: Line, crowding: Percent, seed: u64) -> Round {
+  claim identical(result.line, line) and result.hearts == 3 and result.crowding == crowding
+  claim every row in 1..sky.rows { result.sky.drops[row] is none }
+
   var sky = Sky.new(), rng = random.new(seed)
   keep_hope_alive(line, edit sky, edit rng)
   Round { line, sky, basket: Basket.new(), hearts: max_hearts, event: none, crowding, rng }
@@ -42,6 +52,7 @@ pub fn Round.new(take line: Line, crowding: Percent, seed: u64) -> Round {
 
 pub fn Round.outcome(self) -> Outcome {
   claim (result is :won) == rules.is_last_line(@line.puzzle.goal, @line.words)
+  claim (result is :lost) == (result is not :won and @hearts == 0)
 
   if @line.is_accepted() { :won } else if @hearts == 0 { :lost } else { :playing }
 }
@@ -49,7 +60,7 @@ pub fn Round.outcome(self) -> Outcome {
 pub fn Round.steer(edit self, direction: Direction) {
   // The basket moves, and nothing else does.
   claim @basket == sky.steered(old @basket, direction, 1)
-  claim identical(@line, old @line) and @sky == old @sky and @hearts == old @hearts
+  claim identical(self, Round { ..old self, basket: @basket })
 
   @basket.steer(direction)
 }
@@ -69,7 +80,15 @@ pub fn Round.tick(edit self) {
     @line.words == old @line.words and @hearts == old @hearts
   }
 
+  // Every word comes down one row, in its own columns. A tick replaces none of them.
+  claim if (old self).outcome() is :playing {
+    @sky.drops[1..] == (old @sky.drops)[..sky.rows - 1]
+  } else {
+    @sky == old @sky
+  }
+
   claim @basket == old @basket and identical(@line.puzzle, old @line.puzzle)
+  claim @crowding == old @crowding
 
   if @outcome() is not :playing { return }
 
@@ -95,6 +114,24 @@ pub fn Round.tick(edit self) {
 
 // Throws the last word out of the line, for a player who hopes for a better one.
 pub fn Round.toss(edit self) {
+  // It takes back the last word and its points, and the words before it stay.
+  claim if (old self).outcome() is :playing and (old @line.words).last() is some(word) {
+    @line.words + [word] == old @line.words
+      and @line.points() == (old @line).points() - word.points()
+  } else {
+    @line.words == old @line.words and @sky == old @sky
+  }
+
+  // It costs no heart, and neither ends the round nor brings it back.
+  claim @hearts == old @hearts and @outcome() == (old self).outcome()
+
+  // It replaces only the word in the top row, and only if nothing in the air would help.
+  claim @sky.drops[1..] == (old @sky.drops)[1..]
+  claim if has_hope(@line, old @sky) { @sky == old @sky }
+
+  claim @basket == old @basket and identical(@line.puzzle, old @line.puzzle)
+  claim @crowding == old @crowding
+
   if @outcome() is not :playing { return }
   @event = :tossed(@line.take_back() else return)
   keep_hope_alive(@line, edit @sky, edit @rng)

@@ -1,4 +1,4 @@
-import ./player { Aim, is_helpful, play_row, referee_of }
+import ./player { Aim, play_row, referee_of }
 import ./poems
 
 fn start(number: Size, seed: u64, crowding: Percent = 50) -> Round {
@@ -36,7 +36,7 @@ test "helpful words keep coming to a player who dodges them all, and so do other
   for _ in 0..300 {
     play_row(edit round, :dodge)
     if round.sky.drops[0] is some(drop) {
-      if is_helpful(round.line, drop.word) { helpful += 1 } else { harmful += 1 }
+      if player.is_helpful(round.line, drop.word) { helpful += 1 } else { harmful += 1 }
     }
   }
 
@@ -77,6 +77,7 @@ test "however it's played, a helpful word is in the air" (
       :wait => round.tick()
     }
 
-    expect round.outcome() is :won or round.sky.words().any(word => is_helpful(round.line, word))
+    expect round.outcome() is :won
+      or round.sky.words().any(word => player.is_helpful(round.line, word))
   }
 }
