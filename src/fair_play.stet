@@ -1,0 +1,51 @@
+// A proof that every round can be won. It plays the real round as a careful player would, by
+// steering and waiting. The game never runs this code.
+import ./round { Round, is_helpful }
+import ./sky { Direction, rows }
+
+// Wherever play has got to, steering is enough to win from there, with no heart lost.
+pub fn win(edit round: Round) {
+  require round.outcome() is :playing
+  claim round.outcome() is :won and round.hearts == old round.hearts
+  claim terminates
+
+  while round.outcome() is :playing {
+    invariant round.hearts == old round.hearts
+    decreases round.line.puzzle.goal.pattern.size - round.line.position.beat
+
+    catch_next_word(edit round)
+  }
+}
+
+// The loop has one tick for each row, so nobody has to wait longer for a helpful word than it takes
+// to cross the sky.
+fn catch_next_word(edit round: Round) {
+  require round.outcome() is :playing
+  claim round.line.position.beat > old round.line.position.beat
+  claim round.hearts == old round.hearts and identical(round.line.puzzle, old round.line.puzzle)
+
+  for waited in 0..rows {
+    invariant identical(round.line, old round.line) and round.hearts == old round.hearts
+    invariant any row in waited..rows { is_helpful(round.line, round.sky.drops[row]) }
+
+    is_wanted = round.sky.drops[rows - 1] is some(drop) and round.line.welcomes(drop.word)
+    meet_lowest_word(edit round, is_wanted)
+    round.tick()
+    if is_wanted { return }
+  }
+}
+
+// Steers under the word that's about to land if it's wanted, and otherwise clear of it.
+fn meet_lowest_word(edit round: Round, is_wanted: Bool) {
+  claim if round.sky.drops[rows - 1] is some(drop) { round.basket.is_under(drop) == is_wanted }
+  claim identical(round.line, old round.line)
+  claim round.sky == old round.sky and round.hearts == old round.hearts
+
+  drop = round.sky.drops[rows - 1] else return
+  for direction in Direction.all {
+    for _ in 0..15 {
+      if round.basket.is_under(drop) == is_wanted { return }
+      round.steer(direction)
+    }
+  }
+}
