@@ -25,6 +25,10 @@ pub proof fn never_stuck(line: Line) {
 
 // Returns an empty line, or none if the puzzle's words can't finish one.
 pub fn Line.start(take puzzle: Puzzle) -> Line? {
+  claim (result is not none) == can_be_completed(puzzle.goal, puzzle.words, [])
+  claim if result is some(line) { line.words.is_empty() and identical(line.puzzle, puzzle) }
+
+  proof progress.reaching_the_end_is_exact(puzzle.goal, puzzle.words, [], Position {})
   if puzzle.helpful_words(Position {}).is_empty() { return none }
   Line { puzzle: Frozen.of(puzzle) }
 }
@@ -66,12 +70,15 @@ pub fn Line.take_back(edit self) -> Word? {
   claim result == (old @words).last()
   claim if result is some(word) { @words + [word] == old @words } else { @words == old @words }
   claim identical(@puzzle, old @puzzle)
+  claim never panics
 
+  proof never_stuck(self)
   removed = try @words.last()
   var shorter = Line { puzzle: @puzzle }
   for at, word in @words[..@words.size - 1] {
     invariant shorter.words == @words[..at] and identical(shorter.puzzle, @puzzle)
 
+    proof progress.beginning_can_be_completed(@puzzle.goal, @puzzle.words, @words, at + 1)
     if shorter.add(word) is not none { panic("a word that was accepted is now refused") }
   }
 

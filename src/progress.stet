@@ -72,7 +72,28 @@ pub proof fn completing_reaches_the_end(
   completing_reaches_the_end(goal, vocabulary, line + [word], to, rest[1..])
 }
 
-// So the words that the look-ahead accepts are exactly those that lead to a finished line.
+// So the look-ahead reaches the end exactly when the line can be finished.
+pub proof fn reaching_the_end_is_exact(
+  goal: Goal,
+  vocabulary: [Word],
+  line: [Word],
+  from: Position,
+) {
+  require stands_at(goal, line, from)
+  claim reaches_end(goal, vocabulary, from) == can_be_completed(goal, vocabulary, line)
+
+  if reaches_end(goal, vocabulary, from) {
+    reaching_the_end_completes(goal, vocabulary, line, from)
+  }
+
+  prove every rest: Ending {
+    if completes(goal, vocabulary, line, rest.words) { reaches_end(goal, vocabulary, from) }
+  } by {
+    completing_reaches_the_end(goal, vocabulary, line, from, rest.words)
+  }
+}
+
+// And the words that the look-ahead accepts are exactly those that lead to a finished line.
 pub proof fn look_ahead_is_exact(
   goal: Goal,
   vocabulary: [Word],
@@ -91,16 +112,19 @@ pub proof fn look_ahead_is_exact(
   }
 
   if goal.step(from, word) is :fits(next) {
-    if reaches_end(goal, vocabulary, next) {
-      reaching_the_end_completes(goal, vocabulary, line + [word], next)
-    }
+    reaching_the_end_is_exact(goal, vocabulary, line + [word], next)
+  }
+}
 
-    prove every rest: Ending {
-      if completes(goal, vocabulary, line + [word], rest.words) {
-        reaches_end(goal, vocabulary, next)
-      }
-    } by {
-      completing_reaches_the_end(goal, vocabulary, line + [word], next, rest.words)
+// If a line can be finished, so can any beginning of it.
+pub proof fn beginning_can_be_completed(goal: Goal, vocabulary: [Word], line: [Word], size: Size) {
+  require size <= line.size, can_be_completed(goal, vocabulary, line)
+  require every word in line { vocabulary.has(word) }
+  claim can_be_completed(goal, vocabulary, line[..size])
+
+  prove every rest: Ending {
+    if completes(goal, vocabulary, line, rest.words) {
+      completes(goal, vocabulary, line[..size], Ending { words: line[size..] + rest.words }.words)
     }
   }
 }

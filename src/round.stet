@@ -44,6 +44,7 @@ pub spec fn has_hope(line: Line, sky: Sky) -> Bool {
 pub fn Round.new(take line: Line, crowding: Percent, seed: u64) -> Round {
   claim identical(result.line, line) and result.hearts == 3 and result.crowding == crowding
   claim every row in 1..sky.rows { result.sky.drops[row] is none }
+  claim never panics
 
   var sky = Sky.new(), rng = random.new(seed)
   keep_hope_alive(line, edit sky, edit rng)
@@ -89,6 +90,8 @@ pub fn Round.tick(edit self) {
 
   claim @basket == old @basket and identical(@line.puzzle, old @line.puzzle)
   claim @crowding == old @crowding
+  claim never panics
+  claim terminates
 
   if @outcome() is not :playing { return }
 
@@ -131,6 +134,8 @@ pub fn Round.toss(edit self) {
 
   claim @basket == old @basket and identical(@line.puzzle, old @line.puzzle)
   claim @crowding == old @crowding
+  claim never panics
+  claim terminates
 
   if @outcome() is not :playing { return }
   @event = :tossed(@line.take_back() else return)
