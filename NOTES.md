@@ -21,8 +21,8 @@
 - "a" becomes "an" by itself, and scores as "a".
 - Tossing a word costs no heart, and takes back its points.
 - Each poem begins with three hearts. Losing them ends the game, and that line scores nothing.
-- Words take 0.8 s to fall a row at first. Each limerick takes 0.05 s off that, down to 0.3 s, and
-  makes the sky more crowded.
+- Words take 0.8 s to fall a row at first. Each limerick takes 0.05 s off that, down to 0.3 s.
+  Each of the first nine also makes the sky more crowded, and then it stays that way.
 - All the poems come up, in a random order, before any is repeated.
 - Opening the collection, or making the terminal too small, pauses the game.
 - The collection holds the same limerick only once. A game in progress isn't saved.

@@ -44,11 +44,11 @@ pub fn App.open_collection(edit self) {
 pub fn App.close_collection(edit self) { @is_browsing = false }
 
 pub fn App.steer(edit self, direction: Direction) {
-  if @mode is :running { @game.round.steer(direction) }
+  if @mode is :running { @game.steer(direction) }
 }
 
 pub fn App.toss(edit self) {
-  if @mode is :running { @game.round.toss() }
+  if @mode is :running { @game.toss() }
 }
 
 pub fn App.tick(edit self) {
@@ -60,7 +60,7 @@ pub fn App.tick(edit self) {
   }
 
   if @mode is not :running { return }
-  @game.round.tick()
+  @game.tick()
   @rows_fallen += 1
   if @game.round.outcome() is not :playing { @mode = :round_over }
   if @game.round.outcome() is :won {

@@ -5,13 +5,14 @@ import ./dropper
 import ./line { Line }
 import ./poems { Poem }
 import ./round { Percent, Round }
+import ./sky { Direction }
 
 // The sky begins partly filled, so that the first word isn't long in coming.
 const head_start_rows = 6
 
 pub type Game {
   pub readonly poem: Poem,
-  pub round: Round,
+  pub readonly round: Round,
   // How many poems came before this one.
   pub readonly level: Size,
   earlier_points: Int,
@@ -19,16 +20,38 @@ pub type Game {
   deck: List<Poem>,
   rng: Rng,
 }
+  // The line is judged for the poem that's showing, under the sky that its level calls for.
+  claim is_for(@round, @poem) and @round.crowding == crowding(@level)
+
+spec fn is_for(round: Round, poem: Poem) -> Bool {
+  if poem.puzzle() returns puzzle { identical(round.line.puzzle, puzzle) }
+}
+
+spec fn is_fresh(round: Round) -> Bool { round.line.words.is_empty() and round.hearts == 3 }
 
 pub fn Game.new(seed: u64) -> Game {
+  claim is_fresh(result.round) and result.level == 0 and result.score() == 0
+
   var rng = random.new(seed), deck = List<Poem>()
   poem = draw(edit deck, edit rng)
   round = start_round(poem, 0, rng.next())
   Game { poem, round, level: 0, earlier_points: 0, deck, rng }
 }
 
+pub fn Game.steer(edit self, direction: Direction) { @round.steer(direction) }
+
+pub fn Game.toss(edit self) { @round.toss() }
+
+pub fn Game.tick(edit self) { @round.tick() }
+
 // Goes on to the next poem after a win, or to a new game after a loss.
 pub fn Game.advance(edit self) {
+  claim match (old @round).outcome() {
+    :playing => identical(self, old self)
+    :won => is_fresh(@round) and @level == old @level + 1 and @score() == (old self).score()
+    :lost => is_fresh(@round) and @level == 0 and @score() == 0
+  }
+
   match @round.outcome() {
     :playing => return
     :won => (@level, @earlier_points) = (@level + 1, @score())
@@ -68,9 +91,20 @@ pub fn Game.possible_ending(self) -> Line {
 }
 
 // How long a word takes to fall one row.
-pub fn Game.period(self) -> Duration { max(800ms - 50ms * @level, 300ms) }
+pub fn Game.period(self) -> Duration {
+  claim result.ms() == if @level < 10 { 800 - 50 * @level } else { 300 }
+
+  max(800ms - 50ms * @level, 300ms)
+}
 
 fn crowding(level: Size) -> Percent { min(25 + 8 * level, 90) }
+
+// The sky grows more crowded with each of the first nine limericks, and never thins out.
+pub proof fn sky_fills_up(earlier: Size, later: Size) {
+  require earlier < later
+  claim crowding(earlier) <= crowding(later)
+  claim if earlier < 9 { crowding(earlier) < crowding(later) }
+}
 
 fn draw(edit deck: List<Poem>, edit rng: Rng) -> Poem {
   if deck.is_empty() {
@@ -82,8 +116,17 @@ fn draw(edit deck: List<Poem>, edit rng: Rng) -> Poem {
 }
 
 fn start_round(poem: Poem, level: Size, seed: u64) -> Round {
+  // No word lands during the head start.
+  claim is_fresh(result) and is_for(result, poem) and result.crowding == crowding(level)
+
   line = Line.start(poem.puzzle()) else panic("the vocabulary can't finish this poem")
   var round = Round(line, crowding(level), seed)
-  for _ in 0..head_start_rows { round.tick() }
+  for fallen in 0..head_start_rows {
+    invariant is_fresh(round) and is_for(round, poem) and round.crowding == crowding(level)
+    invariant every row in fallen + 1..sky.rows { round.sky.drops[row] is none }
+
+    round.tick()
+  }
+
   round
 }

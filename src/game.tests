@@ -52,3 +52,57 @@ test "the ending that's suggested keeps the player's words" {
   ending = game.possible_ending()
   expect ending.is_accepted() and ending.words[..2] == game.round.line.words
 }
+
+// How many of 1,000 rows bring a word to a player who dodges them all.
+fn words_seen(game: Game) -> Int {
+  var round = copy game.round, count = 0
+  for _ in 0..1000 {
+    play_row(edit round, :dodge)
+    if round.sky.drops[0] is not none { count += 1 }
+  }
+
+  count
+}
+
+test "more words fall after every third limerick, up to the ninth" {
+  var game = Game(6)
+  for _ in 0..3 {
+    before = words_seen(game)
+    for _ in 0..3 {
+      finish_round(edit game, :catch_helpful)
+      game.advance()
+    }
+
+    expect words_seen(game) >= before + 50
+  }
+}
+
+// The first lines of the poems that come up, for a player who wins some and loses others.
+fn poems_played(seed: u64, count: Size) -> List<Text> {
+  var game = Game(seed), played = List<Text>()
+  for at in 0..count {
+    played.push(game.poem.lines[0])
+    finish_round(edit game, if at % 5 == 2 { :catch_harmful } else { :catch_helpful })
+    game.advance()
+  }
+
+  played
+}
+
+test "the poems are shuffled for each pass through them, and a loss doesn't cut a pass short" {
+  count = poems.all.size
+  played = poems_played(7, 2 * count)
+  expect Set.of(played[..count]).size == count and Set.of(played[count..]).size == count
+  expect played[..count] != played[count..] and played[..3] != poems_played(8, 3)
+}
+
+test "a limerick is the poem's four lines, the words that were caught and their points" {
+  var game = Game(u64(each(0..5)))
+  finish_round(edit game, :catch_helpful)
+  limerick = game.limerick()
+  caught = game.round.line.words.map(word => word.spelling())
+  written = limerick.lines[4].trim_suffix("!").lower_ascii()
+  expect limerick.lines[..4] == game.poem.lines[..]
+  expect written.words().map(word => Text(if word == "an" { "a" } else { word })) == caught
+  expect limerick.points == caught.sum(word => word.size * word.size)
+}
