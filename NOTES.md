@@ -3,6 +3,9 @@
 ## Open questions about the spec
 - **What does a bad catch do?** The spec doesn't say. Here the word bounces out and costs a heart,
   so a line never becomes impossible to finish. It's lost only when the hearts run out.
+- **What if the collection's file is removed or edited while a game is running?** The next save puts
+  back every limerick that the game knows of, since it may hold the only copy. So to delete one by
+  hand, quit first.
 
 ## Rules that must always hold
 1. My line is accepted only if its stored stresses fill the pattern exactly, its last word rhymes,

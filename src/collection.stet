@@ -18,7 +18,37 @@ pub fn Collection.add(edit self, finished: [Limerick]) {
   claim every limerick in finished { @limericks.has(limerick) }
   claim every limerick in @limericks { (old @limericks).has(limerick) or finished.has(limerick) }
 
-  for limerick in finished { @limericks.push_unique(limerick) }
+  // Nothing is added that's already there.
+  claim every at in (old @limericks).size..@limericks.size {
+    not @limericks[..at].has(@limericks[at])
+  }
+
+  var missing = @lacking(finished)
+  for at, limerick in finished {
+    invariant every each in @limericks { not missing.has(each) }
+    invariant every each in finished { @limericks.has(each) or missing.has(each) }
+    invariant every each in finished[..at] { @limericks.has(each) }
+    invariant every later in (old @limericks).size..@limericks.size {
+      not @limericks[..later].has(@limericks[later])
+    }
+
+    if missing.swap_remove(limerick) { @limericks.push(limerick) }
+  }
+}
+
+// Those of these limericks that aren't in the collection.
+fn Collection.lacking(self, limericks: [Limerick]) -> Set<Limerick> {
+  claim every limerick in @limericks { not result.has(limerick) }
+  claim every limerick in limericks { @limericks.has(limerick) or result.has(limerick) }
+
+  // A save passes all that the game knows of, and the file has most of that in the same place.
+  var found = Set<Limerick>()
+  for at, limerick in limericks {
+    if @limericks.get(at) != limerick { found.add(limerick) }
+  }
+
+  for limerick in @limericks { found.swap_remove(limerick) }
+  found
 }
 
 pub fn folder() -> Path {

@@ -44,3 +44,14 @@ test "crashes, a failing disk and a power cut lose nothing that was saved" {
   Disk.restart(Sim.below(9))
   expect endings() == ["old", "new"] or (not is_saved and endings() == ["old"])
 }
+
+type Ending = one | two | three | four
+
+test "adding agrees with a plain list" (held: List<Ending>, finished: List<Ending>) {
+  var model = held.map(ending => limerick(ending.name))
+  var collection = Collection { limericks: model }
+  added = finished.map(ending => limerick(ending.name))
+  collection.add(added)
+  for each in added { model.push_unique(each) }
+  expect collection.limericks == model
+}

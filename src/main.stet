@@ -19,7 +19,8 @@ data Options is cli.Cli {}
 const time_to_stop = 5s
 
 fn save(folder: Path, edit app: App) {
-  latest = collection.save(folder, app.unsaved) catch e {
+  // The file may have been removed or replaced, so it's offered the old limericks too.
+  latest = collection.save(folder, app.collection.limericks) catch e {
     reason: Text = match e {
       io.Error(problem) => "{problem.reason}"
       json.Error(_) => "the collection's file is damaged"

@@ -83,6 +83,19 @@ test "a save that failed is tried again at the end" with scenarios {
   })
 }
 
+test "if the file is removed during a game, the next save puts back what it held" with scenarios {
+  at_home(() => {
+    write_file(file, `{"limericks":[{"lines":["Old","b","c","d","e"],"points":1}]}`)
+    game = start_game()
+    if each(true, false) { scenarios.remove_file(file) } else { write_file(file, "\{}") }
+
+    first_line = finish_limerick(game)
+    expect saved_first_lines() == ["Old", first_line]
+    game.type_text("c")
+    expect screen(game).contains("2 limericks")
+  })
+}
+
 test "a limerick that can't be saved at all is printed" with scenarios {
   at_home(() => {
     game = start_game()
