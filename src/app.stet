@@ -17,8 +17,25 @@ pub type App {
   // Why the last save failed, if it did.
   pub readonly save_problem: Text? = none,
 }
+  claim (@mode is :round_over) == (@game.round.outcome() is not :playing)
+  // A line that's been won is in the collection, and so is all that waits to be saved.
+  claim if @game.round.outcome() is :won and @game.limerick() returns limerick {
+    @collection.limericks.has(limerick)
+  }
+  claim @collection.has_all(@unsaved)
+  // Nothing ever leaves the collection, and only a save takes a limerick off the waiting list.
+  claim every method { @collection.has_all((old @collection).limericks) }
+  claim every method except [note_saved] {
+    every limerick in old @unsaved { @unsaved.has(limerick) }
+  }
+  // No key or pause can slip a limerick in.
+  claim every method except [tick, note_saved] {
+    @collection == old @collection and @unsaved == old @unsaved
+  }
 
 pub fn App.new(seed: u64, take collection: Collection) -> App {
+  claim result.collection == collection
+
   App { game: Game(seed), collection: Frozen.of(collection) }
 }
 
@@ -44,6 +61,12 @@ pub fn App.open_collection(edit self) {
 pub fn App.close_collection(edit self) { @is_browsing = false }
 
 pub fn App.steer(edit self, direction: Direction) {
+  claim if old @mode is :running {
+    @game.round.basket == sky.steered(old @game.round.basket, direction, 1)
+  } else {
+    identical(@game, old @game)
+  }
+
   if @mode is :running { @game.steer(direction) }
 }
 
@@ -59,6 +82,13 @@ pub fn App.tick(edit self) {
     @unsaved == old @unsaved and @collection == old @collection
   }
 
+  // The words fall whenever the game is running, and only then.
+  claim if old @mode is :running {
+    @game.round.sky.drops[1..] == (old @game.round.sky.drops)[..sky.rows - 1]
+  } else {
+    identical(@game, old @game)
+  }
+
   if @mode is not :running { return }
   @game.tick()
   @rows_fallen += 1
@@ -72,6 +102,8 @@ pub fn App.tick(edit self) {
 
 // `latest` is what the file holds now.
 pub fn App.note_saved(edit self, take latest: Collection) {
+  proved require latest.has_all(@collection.limericks)
+
   (@collection, @unsaved, @save_problem) = (Frozen.of(latest), [], none)
 }
 

@@ -10,12 +10,16 @@ pub data Collection { limericks: List<Limerick> = [] }
 
 pub Collection is Json { is_saved = true }
 
+pub spec fn Collection.has_all(self, limericks: [Limerick]) -> Bool {
+  every limerick in limericks { @limericks.has(limerick) }
+}
+
 // A limerick that's already there isn't added again, so a save can safely be repeated.
 pub fn Collection.add(edit self, finished: [Limerick]) {
   // Nothing is lost, changed or moved, and nothing else is added.
   claim @limericks.size >= (old @limericks).size
     and @limericks[..(old @limericks).size] == old @limericks
-  claim every limerick in finished { @limericks.has(limerick) }
+  claim @has_all(finished)
   claim every limerick in @limericks { (old @limericks).has(limerick) or finished.has(limerick) }
 
   // Nothing is added that's already there.
@@ -79,6 +83,8 @@ const longest_wait = 2s
 // Adds these to the file, and returns all that it then holds, which includes other games'
 // limericks.
 pub fn save(folder: Path, finished: [Limerick]) -> Collection {
+  claim if succeeds { result.has_all(finished) and io.update returned _ }
+
   io.make_folders(folder)
   var latest = Collection {}
   io.update(file_in(folder), wait: longest_wait, contents => {

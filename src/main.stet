@@ -19,6 +19,10 @@ data Options is cli.Cli {}
 const time_to_stop = 5s
 
 fn save(folder: Path, edit app: App) {
+  // A limerick stops waiting only when the file has it. Otherwise there's a reason to show.
+  claim before App.note_saved(_, latest) { last collection.save(_, _) returned latest }
+  claim app.unsaved.is_empty() or app.save_problem is not none
+
   // The file may have been removed or replaced, so it's offered the old limericks too.
   latest = collection.save(folder, app.collection.limericks) catch e {
     reason: Text = match e {
