@@ -70,6 +70,8 @@ fn parse(contents: [u8]?) -> Collection {
 }
 
 pub fn load(folder: Path) -> Collection {
+  claim never uses files except [files.read]
+
   contents = io.read(file_in(folder)) catch io.Error { reason: :missing, .. } {
     return Collection {}
   }
@@ -84,10 +86,21 @@ const longest_wait = 2s
 // limericks.
 pub fn save(folder: Path, finished: [Limerick]) -> Collection {
   claim if succeeds { result.has_all(finished) and io.update returned _ }
+  claim never uses files except [io.make_folders, io.update]
 
   io.make_folders(folder)
   var latest = Collection {}
   io.update(file_in(folder), wait: longest_wait, contents => {
+    // What's written has the new limericks, and all that the file had. So a file that can't be
+    // understood is never replaced.
+    claim if succeeds {
+      json.means_as_saved(result, latest) and latest.has_all(finished)
+    }
+
+    claim if succeeds and contents is some(bytes) {
+      json.decode_saved<Collection>(bytes) returns held and latest.has_all(held.limericks)
+    }
+
     latest = parse(contents)
     latest.add(finished)
     json.pretty(json.encode(latest)).into_bytes()

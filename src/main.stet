@@ -12,6 +12,10 @@ import ./app { App }
 import ./collection
 import ./view
 
+// There's one way to write a file, and one way to count a limerick as saved.
+claim never uses files except [collection.load, collection.save]
+claim never uses App.note_saved except [save]
+
 // Run beneath falling words to finish a limerick.
 data Options is cli.Cli {}
 
