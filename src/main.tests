@@ -41,6 +41,12 @@ fn finish_limerick(game: HostProcess) -> Text {
   }
 }
 
+// Starts the poem that's waiting to be read, and finishes it too.
+fn finish_next_limerick(game: HostProcess) -> Text {
+  game.type_text("  ")
+  finish_limerick(game)
+}
+
 fn saved_first_lines(path: Str = file) -> List<Text> {
   contents = read_file(path) else return []
   json.decode<Collection>(contents).limericks.map(limerick => limerick.lines[0])
@@ -78,7 +84,13 @@ test "a save that failed is tried again at the end" with scenarios {
     expect saved_first_lines().is_empty()
 
     main_host().edit_disk(disk => disk.free_bytes = 1 << 20)
-    if each(true, false) { game.type_text("q") } else { game.signal(:term) }
+    match each(0..4) {
+      0 => game.type_text("q")
+      1 => game.type_text("\x03")
+      2 => game.signal(:term)
+      else => game.signal(:hup)
+    }
+
     expect game.wait_for_exit(10s) is not none and saved_first_lines() == [first_line]
   })
 }
@@ -107,6 +119,53 @@ test "a limerick that can't be saved at all is printed" with scenarios {
   })
 }
 
+test "a save that failed is shown, and is tried again with the next limerick" with scenarios {
+  at_home(() => {
+    game = start_game()
+    main_host().edit_disk(disk => disk.free_bytes = 0)
+    first = finish_limerick(game)
+    game.type_text("c")
+    expect screen(game).contains("Not saved yet") and screen(game).contains(first)
+
+    main_host().edit_disk(disk => disk.free_bytes = 1 << 20)
+    game.type_text("c")
+    second = finish_next_limerick(game)
+    expect saved_first_lines() == [first, second]
+    game.type_text("c")
+    expect not screen(game).contains("Not saved yet")
+    game.type_text("q")
+    expect game.wait_for_exit(10s) == 0
+  })
+}
+
+test "a file that's damaged during a game is left alone, and each new limerick is printed whole"
+    with scenarios {
+  at_home(() => {
+    game = start_game()
+    write_file(file, "shopping list")
+    first_lines = [finish_limerick(game), finish_next_limerick(game)]
+    game.type_text("q")
+    expect game.wait_for_exit(10s) == 1 and read_file(file) == "shopping list"
+
+    shown = screen(game)
+    printed = shown.lines().map(line => Text(line.trim()))
+    for first_line in first_lines {
+      top = printed.find(first_line) else panic("{first_line} wasn't printed")
+      expect bot.is_limerick(printed[top..top + 5])
+    }
+  })
+}
+
+test "what's saved is a poem with a last line that the referee accepts" with scenarios {
+  at_home(() => {
+    game = start_game()
+    _ = finish_limerick(game)
+    for _ in 0..3 { _ = finish_next_limerick(game) }
+    saved = json.decode<Collection>(read_file(file) else "").limericks
+    expect saved.size == 4 and saved.all(limerick => bot.is_limerick(limerick.lines))
+  })
+}
+
 test "a damaged collection is reported, and left alone" with scenarios {
   at_home(() => {
     write_file(file, "shopping list")
@@ -124,6 +183,13 @@ test "q quits, Ctrl-C isn't a success, and neither saves an unfinished line" wit
     game = start_game()
     game.type_text(key)
     expect game.wait_for_exit(1s) == exit_code and read_file(file) is none
+  })
+}
+
+test "it says so if there's no home to keep the collection in" with scenarios {
+  scenarios.run(main, autostart: false, settings: ["HOME="], () => {
+    result = run_command("")
+    expect result.exit_code == 2 and result.stderr.contains("HOME")
   })
 }
 

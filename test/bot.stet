@@ -1,6 +1,6 @@
 // Plays a paused game by reading its screen of 80 by 24, for tests of the whole program.
 import /src/poems
-import /src/words { Word }
+import /src/words { Word, stresses_of }
 import ./referee { Referee }
 
 const first_line_row = 2
@@ -28,6 +28,25 @@ pub fn next_keys(screen: Str) -> Text {
 
   steps = min(target, 15) - basket_left / 4
   " {(if steps < 0 { "a" } else { "d" }).repeat(steps.abs())}s "
+}
+
+// Whether these are one of the poems, and a last line that finishes it, as printed in a book.
+pub fn is_limerick(lines: [Text]) -> Bool {
+  poem = poems.all.first_where(each => each.lines[..] == lines[..4]) else return false
+  referee = Referee {
+    pattern: stresses_of(poem.meter.beats),
+    rhyme: poem.rhyme,
+    vocabulary: poem.words(),
+  }
+
+  last = lines[4].strip_suffix("!") else return false
+  var line = List<Word>()
+  for written in last.lower_ascii().words() {
+    spelling = if written == "an" { "a" } else { written }
+    line.push(referee.vocabulary.first_where(word => word.spelling() == spelling) else return false)
+  }
+
+  referee.accepts(line)
 }
 
 // Returns a referee for the poem that's showing, and the words of the line so far. The pattern is
