@@ -31,6 +31,22 @@ test "a becomes an before a vowel" {
   expect moon_line("a elephant tickled a").shown_words() == ["an", "ELephant", "TICKled", "a"]
 }
 
+test "only a becomes an, before each vowel and nothing else, and it still scores 1" {
+  (spelling, article) = each(
+    ("absurd", "an"),
+    ("enormous", "an"),
+    ("immense", "an"),
+    ("opaque", "an"),
+    ("urbane", "an"),
+    ("bizarre", "a"),
+  )
+
+  line = moon_line("he bought a {spelling}")
+  expect line.written() == "He bought {article} {spelling}!"
+  expect line.points() == 4 + 36 + 1 + spelling.size * spelling.size
+  expect moon_line("he bought the {spelling}").written() == "He bought the {spelling}!"
+}
+
 test "taking a word back takes back its beats and its points" {
   var line = moon_line("and galloped away")
   expect line.take_back()?.shown == "aWAY"

@@ -162,3 +162,59 @@ test "the help fits the smallest terminal" {
   var game = Table()
   expect game.press(each("", " ", "  ", "   ", "c")).contains("q quit")
 }
+
+// Returns the columns, between the sky's walls, that have something in them.
+fn filled_columns(screen: Str, row: Size) -> List<Int> {
+  inside = screen.lines()[row].split_text("│").get(1) else panic("the sky has no walls")
+  List.filled_by(inside.size, column => column).filter(column => inside[column] != ' ')
+}
+
+type Stop = Int where 0 <= it <= 15
+
+test "a word is caught exactly when it's seen to touch the basket" (seed: u64, stops: [Stop; 30]) {
+  var game = Table(seed)
+  _ = game.press("  ")
+  for stop in stops {
+    if game.app.mode is not :running { break }
+    before = game.press(left.repeat(15) + right.repeat(stop))
+    round = copy game.app.game.round
+    for row, drop in round.sky.drops {
+      expect before.lines()[8 + row].replace("│", "").trim() == (drop?.word.shown else "")
+    }
+
+    var words = copy round.line.words, hearts = round.hearts
+    if filled_columns(before, 19).any(column => filled_columns(before, 20).has(column)) {
+      word = round.sky.words()[0]
+      if player.is_helpful(round.line, word) { words.push(word) } else { hearts -= 1 }
+    }
+
+    after = game.press("s")
+    expect game.app.game.round.line.words == words and after.lines()[0].count("♥") == hearts
+    if game.app.mode is :running {
+      for row in 8..19 {
+        expect filled_columns(after, row + 1) == filled_columns(before, row)
+      }
+    }
+  }
+}
+
+test "the second poem's words fall sooner" {
+  var game = Table()
+  _ = game.press("\r\r")
+  _ = game.finish_round(:catch_helpful)
+  _ = game.press("\r\r")
+  fallen = game.app.rows_fallen
+  _ = game.wait(749ms)
+  expect game.app.rows_fallen == fallen
+  _ = game.wait(1ms)
+  expect game.app.rows_fallen == fallen + 1
+}
+
+test "no key changes a game that's paused, or behind the collection" {
+  var game = Table()
+  _ = game.press("  ")
+  while game.app.game.round.line.words.is_empty() { _ = game.play_row(:catch_helpful) }
+  paused = game.press(" ")
+  _ = game.press(each("as" + backspace, "cas \r" + backspace + "c"))
+  expect game.wait(1m) == paused
+}

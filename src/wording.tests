@@ -1,0 +1,38 @@
+import random
+import ./board
+import ./player
+import ./poems
+
+// Catches these words in "There was an old man from the moon", and returns what's said of the last.
+fn news(spellings: Str) -> Text {
+  var line = Line.start(poems.all[0].puzzle()) else panic("it can't be finished"), said = ""
+  for spelling in spellings.words() {
+    word = line.puzzle.words.first_where(each => each.spelling() == spelling) else panic("no word")
+    event: Event = if line.add(word) is some(reason) { :bounced(word, reason) } else { :kept(word) }
+    said = report(event, line).text
+  }
+
+  said
+}
+
+test news {
+  "and galloped"                    => "GALloped +64"
+  "he goat"                         => `"GOAT" breaks the grammar.`
+  "he escaped"                      => `"esCAPED" goes da DUM, not DUM da.`
+  "and galloped away with a walrus" => `"WALrus" is too long for what's left.`
+  "and galloped away with a goat"   => `"GOAT" would end the line without a rhyme.`
+  "and galloped away with maroon"   => `"maROON" rhymes, but leaves the sentence hanging.`
+  "he tickled a goat and he"        => `"he" leaves no room for the rhyme.`
+}
+
+test "the hint names exactly the parts of speech that would help, and fits the screen" {
+  var line = Line.start(each(poems.all).puzzle()) else panic("it can't be finished")
+  var rng = random.new(2)
+  while not line.is_accepted() {
+    helpful = line.puzzle.words.filter(word => player.is_helpful(line, word))
+    named = hint(line)[3..].map(run => Text(run.text.trim()))
+    expect Set.of(named) == Set.of(helpful.map(word => Text(word.kind.part.name)))
+    expect tui.row_width(hint(line)) <= board.columns
+    expect line.add(rng.choice(helpful) else panic("it can't be finished")) is none
+  }
+}
