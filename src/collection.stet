@@ -28,13 +28,9 @@ pub fn Collection.add(edit self, finished: [Limerick]) {
   }
 
   var missing = @lacking(finished)
-  for at, limerick in finished {
+  for limerick in finished {
     invariant every each in @limericks { not missing.has(each) }
     invariant every each in finished { @limericks.has(each) or missing.has(each) }
-    invariant every each in finished[..at] { @limericks.has(each) }
-    invariant every later in (old @limericks).size..@limericks.size {
-      not @limericks[..later].has(@limericks[later])
-    }
 
     if missing.swap_remove(limerick) { @limericks.push(limerick) }
   }

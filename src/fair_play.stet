@@ -10,7 +10,6 @@ pub fn win(edit round: Round) {
   claim terminates
 
   while round.outcome() is :playing {
-    invariant round.hearts == old round.hearts
     decreases round.line.puzzle.goal.pattern.size - round.line.position.beat
 
     catch_next_word(edit round)

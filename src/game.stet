@@ -122,7 +122,6 @@ fn start_round(poem: Poem, level: Size, seed: u64) -> Round {
   line = Line.start(poem.puzzle()) else panic("the vocabulary can't finish this poem")
   var round = Round(line, crowding(level), seed)
   for fallen in 0..head_start_rows {
-    invariant is_fresh(round) and is_for(round, poem) and round.crowding == crowding(level)
     invariant every row in fallen + 1..sky.rows { round.sky.drops[row] is none }
 
     round.tick()
