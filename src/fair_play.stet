@@ -7,6 +7,7 @@ import ./sky { Direction, rows }
 pub fn win(edit round: Round) {
   require round.outcome() is :playing
   claim round.outcome() is :won and round.hearts == old round.hearts
+  claim never panics
   claim terminates
 
   while round.outcome() is :playing {
