@@ -82,6 +82,12 @@ pub fn App.tick(edit self) {
     @unsaved == old @unsaved and @collection == old @collection
   }
 
+  // It's collected once, and nothing else comes with it.
+  claim every at in (old @collection).limericks.size..@collection.limericks.size {
+    @collection.limericks[at] == @game.limerick()
+      and not @collection.limericks[..at].has(@game.limerick())
+  }
+
   // The words fall whenever the game is running, and only then.
   claim if old @mode is :running {
     @game.round.sky.drops[1..] == (old @game.round.sky.drops)[..sky.rows - 1]
