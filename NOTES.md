@@ -12,7 +12,8 @@
    and it's a sentence.
 2. I'm never punished for a word that could have led to a finished line, and never left with a line
    that can't be finished.
-3. While I'm playing, a word that leads to a finished line is always in the air.
+3. While I'm playing, a word that leads to a finished line is always in the air, and
+   it comes down.
 4. I can reach any word, and I can dodge any word.
 5. A longer word always scores more, and is wider.
 6. A limerick that I finish goes into my collection, and nothing that's there is ever lost.
@@ -22,7 +23,9 @@
 - A word has one stored stress, even one such as "old" that could be said either way.
 - The words that end a poem's first two lines don't fall in it, and only its hero's pronouns do.
 - "a" becomes "an" by itself, and scores as "a".
-- Tossing a word costs no heart, and takes back its points.
+- Straight after an object, "and the" begins another object, and never a new subject.
+- Tossing a word costs no heart, and takes back its points. If nothing in the air would then help, a
+  word that does is put in the top row, in place of any that's there.
 - Each poem begins with three hearts. Losing them ends the game, and that line scores nothing.
 - Words take 0.8 s to fall a row at first. Each limerick takes 0.05 s off that, down to 0.3 s.
   Each of the first nine also makes the sky more crowded, and then it stays that way.
@@ -30,5 +33,5 @@
 - Opening the collection, or making the terminal too small, pauses the game.
 - The collection holds the same limerick only once. A game in progress isn't saved.
 - If a save fails, the game says so, and tries again at the next limerick and on leaving. What still
-  can't be saved is printed, and the exit code is 1.
+  can't be saved is printed, and the exit code is 1, unless a signal ended the game.
 - If the collection's file can't be read, the game doesn't start, and leaves the file alone.

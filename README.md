@@ -36,24 +36,64 @@ The collection is `collection.json` in `$XDG_DATA_HOME/lastline`, or else in
 Here a *finished line* is one whose stored stresses fill the pattern exactly, whose last word has the
 poem's stored rhyme, and which is a sentence by the tables in src/grammar.stet (see src/rules.stet).
 
+**The line**
 - You win a round exactly when your line is a finished line.
 - A word that lands in the basket joins the line if some words of the poem's vocabulary could then
   finish it. Otherwise it costs one heart. A falling word that misses the basket costs nothing.
 - Your line can always still be finished.
-- Until it is, a word that leads to a finished line is always in the air.
-- For any falling word, the basket has a place under it and a place clear of it. No place is under
-  two words that land on consecutive rows.
-- A longer word scores more, and is wider.
-- A win adds its limerick to the collection in memory, and adding never changes those already there.
+- A toss takes back just the last word and its points. It costs no heart.
+- A line scores the sum of its words' lengths squared. A longer word scores more, and is wider.
+
+**The sky and the basket**
+- Until the line is finished, a word that leads to a finished line is always in the air.
+- While you play, each tick brings every word down one row, in its own columns, until it lands. A
+  tick replaces no word. A toss may replace the one in the top row, but only if nothing in the air
+  would help.
+- A word is caught exactly when one of its letters is over the basket. From anywhere, 15 presses of
+  one key get the basket under any word, and 5 get it clear. No place is under two words that land
+  on consecutive rows.
+- From any point in a round that isn't over, steering alone can win it with no heart lost
+  (src/fair_play.stet). These proofs count presses and not time, so they don't say that you can
+  press quickly enough.
+- A round's ticks and tosses never panic.
+
+**The game**
+- Each poem begins with an empty line and three hearts, and the line is judged by that poem's
+  puzzle.
+- Going on after a win keeps the score, and after a loss resets it.
+- A row's time is 0.8 s, less 0.05 s for each limerick, down to 0.3 s. The setting that crowds the
+  sky rises with each of the first nine, and never falls during a game.
+
+**The collection**
+- A win adds its limerick to the collection in memory, unless it's there already. Only a save adds
+  any others, and nothing ever leaves it, even at a save.
+- A limerick stops waiting to be saved only after a save that included it has succeeded.
+- What a save writes reads back with the new limericks and all that the file had. A file that can't
+  be understood is never replaced, and nothing but a save writes a file. This stops at std's
+  `io.update`, which is trusted to do the reading and the writing.
+
+## What's checked as it runs
+- That the vocabulary can finish a poem is checked as its round starts. It's also tested for every
+  poem.
 
 ## What's only tested
-- That the vocabulary can finish every poem. This is also checked as each round starts, and that a
-  new word has room to fall is checked at each drop.
-- The grammar's tables, by examples, and the stored rhymes, by their spelling. Whether the stresses
-  and the poems sound right has no check.
-- Steering, timing, the total score, and all that's drawn, including the text of a finished line.
-- Saving: through crashes, a full disk, a damaged file and two games at once, and beside 50,000
-  limericks.
+- The stored words. Their stresses are compared with a second list in src/ear.tests, and their
+  rhymes with their spelling. Kinds are checked only as far as spelling shows them, so "a walrus"
+  could be stored as an adjective, or "tickled" as needing no object.
+- The poems. Each one's stored rhyme and hero are compared with its text, and its puzzle with a
+  limerick's beat and the vocabulary.
+- The grammar's tables, by examples and against the same grammar written as rules.
+- That the keys and the timer reach the game, that more words fall as the sky's setting rises, the
+  order of the poems, and the total score.
+- All that's drawn, including the text of a finished line. One test reads from the screen which
+  words should be caught.
+- When a save is tried, and printing what can't be saved. Saving is tested through crashes, a full
+  disk, signals, a damaged or missing file and two games at once, and beside 50,000 limericks.
+
+The test players choose their words by test/referee.stet, a plain search that doesn't use the game's
+look-ahead. Nothing checks that the poems' four lines scan. The two lists of stresses were only read
+through, and not compared with a dictionary.
 
 ## Adding to it
-Words are in src/vocabulary.stet, and poems are in src/poems.stet.
+Words are in src/vocabulary.stet, and poems are in src/poems.stet. List a new word in src/ear.tests
+too, unless it's one strong syllable.
