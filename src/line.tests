@@ -3,12 +3,16 @@ import ./player { referee_of }
 import ./poems
 import ./puzzle { Goal }
 
-// "There was an old man from the moon", whose last line goes da DUM da da DUM da da DUM.
-fn moon_line(spellings: Str) -> Line {
-  var line = Line.start(poems.all[0].puzzle()) else panic("it can't be finished")
+// Catches these words in the poem that begins this way.
+fn line_of(opening: Str, spellings: Str) -> Line {
+  poem = poems.all.first_where(each => each.lines[0].starts_with(opening)) else panic("no poem")
+  var line = Line.start(poem.puzzle()) else panic("it can't be finished")
   for spelling in spellings.words() { expect line.add(find(line, spelling)) is none }
   line
 }
+
+// Its last line goes da DUM da da DUM da da DUM.
+fn moon_line(spellings: Str) -> Line { line_of("There was an old man from the moon", spellings) }
 
 fn find(line: Line, spelling: Str) -> Word {
   line.puzzle.words.first_where(word => word.spelling() == spelling) else panic("no {spelling}")
@@ -19,6 +23,23 @@ test "a line is accepted at its last beat" {
   line = moon_line("and galloped away with a spoon")
   expect line.is_accepted() and line.written() == "And galloped away with a spoon!"
   expect line.points() == 9 + 64 + 16 + 16 + 1 + 25
+}
+
+test "plain English that scans and rhymes is accepted" {
+  (opening, spellings) = each(
+    ("A duchess", "and then galloped away with a spoon"),
+    ("A duchess", "and so galloped away with a spoon"),
+    ("A duchess", "she then galloped away with a spoon"),
+    ("A duchess", "she turned into a hairy baboon"),
+    ("A duchess", "she looked under a hairy baboon"),
+    ("A duchess", "she became a enormous baboon"),
+    ("There was", "he tickled a very big prune"),
+    ("There was", "till sausages tickled a prune"),
+    ("A sleepwalking", "he very discreetly ate thread"),
+    ("A sleepwalking", "a bucket of custard turned red"),
+  )
+
+  expect line_of(opening, spellings).is_accepted()
 }
 
 test "a word that's refused leaves the line as it was" {
