@@ -64,28 +64,35 @@ test "a sentence has a verb, and doesn't end on a word that needs another" (choi
   }
 }
 
-// The same grammar as a book would give it. A name that has no rule is a kind of word. Straight
-// after an object, "and the" begins another object and never a subject, so there `more_but_and`
-// leaves "and" to `after_object`.
+// English as a book would give it, for the kinds of word that fall. It says what a player may
+// write, so change it first and make the tables follow. NOTES.md lists the English that it leaves
+// out. A name that has no rule is a kind of word. Straight after an object, "and the" begins
+// another object and never a subject, so there `more_but_and` leaves "and" to `after_object`.
 const book = """
-  line = clause | opener clause | joiner clause_or_action | adder clause_or_action
-  clause = subject action
+  line = clause | opener clause | adder clause_or_action | link clause_or_action
+  link = joiner | then_or_so | joiner then_or_so | adder then_or_so
+  then_or_so = sequel | upshot
   clause_or_action = clause | action
-  subject = pronoun | the_thing
-  the_thing = indefinite adjectives one_thing | definite adjectives one_thing
-  the_thing = definite adjectives plural
+  clause = pronoun predicate | subject predicate
+  subject = thing | thing partitive subject | thing preposition subject
+  thing = indefinite qualities one_thing | definite qualities one_thing | definite qualities plural
+  thing = qualities plural | qualities substance
   one_thing = singular | substance
-  adjectives = | adjective adjectives
-  action = verb | manner verb
-  verb = transitive object | flexible object | intransitive after_verb | flexible after_verb
-  verb = linking adjective more | linking degree adjective more
-  object = the_thing after_object | adjectives plural after_object
-  object = adjectives substance after_object
+  qualities = | quality qualities
+  quality = adjective | degree adjective
+  how = manner | degree manner
+  predicate = action | sequel action
+  action = verb | how verb
+  verb = transitive object | flexible object | linking complement | half_linking complement
+  verb = intransitive after_verb | flexible after_verb | half_linking after_verb
+  complement = quality more | object
+  object = thing after_object
   after_verb = more | direction more
-  after_object = more_but_and | partitive object | adder object | adder action | adder pronoun action
+  after_object = more_but_and | partitive object | adder object | adder action
+  after_object = adder pronoun predicate
   more = more_but_and | adder clause_or_action
-  more_but_and = ending | manner ending | manner adder clause_or_action
-  ending = | preposition object | opener clause | joiner clause_or_action
+  more_but_and = ending | how ending | how adder clause_or_action
+  ending = | preposition object | opener clause | link clause_or_action
   """
 
 const rules: Map<Text, List<List<Text>>> = read_rules()
