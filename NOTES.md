@@ -1,6 +1,16 @@
 # Notes
 
 ## Open questions about the spec
+- **How much English should count as grammar?** The spec doesn't say. The game knows the sentences
+  of the book in src/grammar.tests, and any other catch costs a heart, even if it's good English.
+  The alternatives are to keep adding to the book, or to charge no heart for grammar. It leaves out:
+  - a word's other uses, since each has one stored kind: "went insane", "flew a plane", "so big",
+    "seemed like"
+  - "away", "instead" and their like anywhere but straight after the verb: "took the goat home",
+    "waddled serenely away"
+  - a noun as a new subject straight after an object and "and": "tickled a goat and the walrus fled"
+  - other uses of "and": "a goat and a walrus fled", "big and wet", "a goat and then a walrus"
+  - rarer orders: "with a spoon he fled", "very very big", "a pudding spoon", "bought a goat a hat"
 - **What does a bad catch do?** The spec doesn't say. Here the word bounces out and costs a heart,
   so a line never becomes impossible to finish. It's lost only when the hearts run out.
 - **What if the collection's file is removed or edited while a game is running?** The next save puts
@@ -23,7 +33,6 @@
 - A word has one stored stress, even one such as "old" that could be said either way.
 - The words that end a poem's first two lines don't fall in it, and only its hero's pronouns do.
 - "a" becomes "an" by itself, and scores as "a".
-- Straight after an object, "and the" begins another object, and never a new subject.
 - Tossing a word costs no heart, and takes back its points. If nothing in the air would then help, a
   word that does is put in the top row, in place of any that's there.
 - Each poem begins with three hearts. Losing them ends the game, and that line scores nothing.

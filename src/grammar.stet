@@ -15,8 +15,10 @@ pub type PartOfSpeech =
 // The grammar draws finer lines than the parts of speech do.
 pub table Kind | part: PartOfSpeech {
   opener       | :conjunction  // "till", which needs a subject after it
-  joiner       | :conjunction  // "then", which can also go straight on to a verb
+  joiner       | :conjunction  // "but", which can also go straight on to a verb
   adder        | :conjunction  // "and", which can also join two objects
+  upshot       | :conjunction  // "so", which can also follow "and" or "but"
+  sequel       | :conjunction  // "then", which can follow those or a subject
   pronoun      | :pronoun
   indefinite   | :article  // "a"
   definite     | :article  // "the", "her"
@@ -28,6 +30,7 @@ pub table Kind | part: PartOfSpeech {
   intransitive | :verb    // "galloped", which can't have one
   flexible     | :verb    // "juggled", which may
   linking      | :verb    // "became"
+  half_linking | :verb    // "turned", which can also be intransitive
   manner       | :adverb  // "politely"
   direction    | :adverb  // "away"
   degree       | :adverb  // "terribly"
@@ -36,13 +39,18 @@ pub table Kind | part: PartOfSpeech {
 }
 
 // How far a sentence has got. Each comment is an example of the words so far.
-pub table Phrase   | is_sentence: Bool {
+pub table Stage    | is_sentence: Bool {
   start            | false
   needs_subject    | false  // till
-  joined           | false  // then
+  joined           | false  // and
+  resumed          | false  // and then
   singular_subject | false  // a purple
   any_subject      | false  // the purple
+  bare_subject     | false  // purple
+  noun_subject     | false  // a bucket
+  within_subject   | false  // a bucket of
   has_subject      | false  // she
+  needs_action     | false  // she then
   needs_verb       | false  // she politely
   needs_object     | false  // she tickled
   singular_object  | false  // she tickled a
@@ -50,69 +58,121 @@ pub table Phrase   | is_sentence: Bool {
   bare_object      | false  // she tickled purple
   object_or_verb   | false  // she tickled a goat and
   needs_quality    | false  // she became
-  needs_adjective  | false  // she became terribly
   has_verb         | true   // she galloped
   may_have_object  | true   // she juggled
+  may_have_quality | true   // she turned
   has_object       | true   // she tickled a goat
+  has_quality      | true   // she became purple
   rounded_off      | true   // she galloped away
   has_manner       | true   // she galloped merrily
 }
 
+pub data Phrase {
+  stage: Stage = :start,
+  // The last word was one such as "very", and the word that it describes has to come next.
+  has_degree: Bool = false,
+}
+
+pub fn Phrase.all() -> List<Phrase> {
+  claim every phrase: Phrase { result.has(phrase) }
+
+  Stage.all.map(stage => Phrase { stage })
+    + Stage.all.map(stage => Phrase { stage, has_degree: true })
+}
+
+pub fn Phrase.is_sentence(self) -> Bool { @stage.is_sentence and not @has_degree }
+
 // Returns where a word of this kind takes the sentence, or none if it can't come next.
 pub fn Phrase.after(self, kind: Kind) -> Phrase? {
+  if @has_degree and kind is not :adjective | :manner { return none }
+  if kind is not :degree { return Phrase { stage: try @stage.after(kind) } }
+
+  if @stage.after(:adjective) is none and @stage.after(:manner) is none { return none }
+  Phrase { stage: @stage, has_degree: true }
+}
+
+fn Stage.after(self, kind: Kind) -> Stage? {
   match self {
-    :start => begin_line(kind) else begin_subject(kind)
+    :start => conjoin(kind) else begin_subject(kind)
     :needs_subject => begin_subject(kind)
-    :joined => begin_subject(kind) else begin_action(kind)
-    :singular_subject | :any_subject => continue_subject(self, kind)
-    :has_subject => begin_action(kind)
+    :joined => resume(kind) else begin_subject(kind) else begin_action(kind)
+    :resumed => begin_subject(kind) else begin_action(kind)
+    :singular_subject | :any_subject | :bare_subject => continue_subject(self, kind)
+    :noun_subject => if kind is :partitive | :preposition {
+      :within_subject
+    } else {
+      begin_predicate(kind)
+    }
+    :within_subject => begin_noun_subject(kind)
+    :has_subject => begin_predicate(kind)
+    :needs_action => begin_action(kind)
     :needs_verb => verb(kind)
     :needs_object => begin_object(kind)
     :singular_object | :any_object | :bare_object => continue_object(self, kind)
     :object_or_verb => if kind is :pronoun {
       :has_subject
     } else {
-      begin_object(kind) else begin_action(kind)
+      resume(kind) else begin_object(kind) else begin_action(kind)
     }
-    :needs_quality | :needs_adjective => describe(self, kind)
+    :needs_quality => describe(kind)
     :may_have_object => begin_object(kind) else extend(self, kind)
+    :may_have_quality => describe(kind) else extend(self, kind)
+    // "Became purple" may go on to "became purple jam".
+    :has_quality => continue_object(:bare_object, kind) else extend(self, kind)
     :has_verb | :has_object | :rounded_off | :has_manner => extend(self, kind)
   }
 }
 
-table begin_line(kind: Kind) -> Phrase? {
-  :opener           => :needs_subject
-  :joiner or :adder => :joined
-  else              => none
+fn conjoin(kind: Kind) -> Stage? {
+  match kind {
+    :opener => :needs_subject
+    :joiner | :adder => :joined
+    else => resume(kind)
+  }
 }
 
-table begin_subject(kind: Kind) -> Phrase? {
-  :pronoun    => :has_subject
-  :indefinite => :singular_subject
-  :definite   => :any_subject
-  else        => none
+fn resume(kind: Kind) -> Stage? {
+  if kind is :sequel | :upshot { :resumed } else { none }
 }
 
-table continue_subject(phrase: Phrase, kind: Kind) -> Phrase? {
-  _            | :adjective              => phrase
-  _            | :singular or :substance => :has_subject
-  :any_subject | :plural                 => :has_subject
-  _            | _                       => none
+fn begin_subject(kind: Kind) -> Stage? {
+  if kind is :pronoun { :has_subject } else { begin_noun_subject(kind) }
 }
 
-fn begin_action(kind: Kind) -> Phrase? {
+table begin_noun_subject(kind: Kind) -> Stage? {
+  :indefinite           => :singular_subject
+  :definite             => :any_subject
+  :adjective            => :bare_subject
+  :plural or :substance => :noun_subject
+  else                  => none
+}
+
+table continue_subject(stage: Stage, kind: Kind) -> Stage? {
+  _                                 | :adjective => stage
+  _                                 | :substance => :noun_subject
+  :singular_subject or :any_subject | :singular  => :noun_subject
+  :bare_subject or :any_subject     | :plural    => :noun_subject
+  _                                 | _          => none
+}
+
+fn begin_predicate(kind: Kind) -> Stage? {
+  if kind is :sequel { :needs_action } else { begin_action(kind) }
+}
+
+fn begin_action(kind: Kind) -> Stage? {
   if kind is :manner { :needs_verb } else { verb(kind) }
 }
 
-table verb(kind: Kind) -> Phrase? {
+table verb(kind: Kind) -> Stage? {
   :transitive   => :needs_object
   :intransitive => :has_verb
   :flexible     => :may_have_object
   :linking      => :needs_quality
+  :half_linking => :may_have_quality
   else          => none
 }
 
-table begin_object(kind: Kind) -> Phrase? {
+table begin_object(kind: Kind) -> Stage? {
   :indefinite           => :singular_object
   :definite             => :any_object
   :adjective            => :bare_object
@@ -120,29 +180,27 @@ table begin_object(kind: Kind) -> Phrase? {
   else                  => none
 }
 
-table continue_object(phrase: Phrase, kind: Kind) -> Phrase? {
-  _                               | :adjective => phrase
+table continue_object(stage: Stage, kind: Kind) -> Stage? {
+  _                               | :adjective => stage
   _                               | :substance => :has_object
   :singular_object or :any_object | :singular  => :has_object
   :bare_object or :any_object     | :plural    => :has_object
   _                               | _          => none
 }
 
-table describe(phrase: Phrase, kind: Kind) -> Phrase? {
-  _              | :adjective => :rounded_off
-  :needs_quality | :degree    => :needs_adjective
-  _              | _          => none
+// Says what the subject became.
+fn describe(kind: Kind) -> Stage? {
+  if kind is :adjective { :has_quality } else { begin_object(kind) }
 }
 
 // Carries on from what is already a sentence.
-table extend(phrase: Phrase, kind: Kind) -> Phrase? {
-  :has_object                   | :adder            => :object_or_verb
-  :has_object                   | :partitive        => :needs_object
-  :has_verb or :may_have_object | :direction        => :rounded_off
-  :has_manner                   | :manner           => none
-  _                             | :manner           => :has_manner
-  _                             | :preposition      => :needs_object
-  _                             | :opener           => :needs_subject
-  _                             | :joiner or :adder => :joined
-  _                             | _                 => none
+table extend(stage: Stage, kind: Kind) -> Stage? {
+  :has_object                   | :adder       => :object_or_verb
+  :has_object                   | :partitive   => :needs_object
+  :has_verb or :may_have_object | :direction   => :rounded_off
+  :may_have_quality             | :direction   => :rounded_off
+  :has_manner                   | :manner      => none
+  _                             | :manner      => :has_manner
+  _                             | :preposition => :needs_object
+  _                             | _            => conjoin(kind)
 }

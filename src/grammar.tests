@@ -1,10 +1,10 @@
 fn parse(kinds: [Kind]) -> Phrase? {
-  var phrase = Phrase.start
+  var phrase = Phrase {}
   for kind in kinds { phrase = try phrase.after(kind) }
   phrase
 }
 
-fn is_sentence(kinds: [Kind]) -> Bool { parse(kinds) is some(phrase) and phrase.is_sentence }
+fn is_sentence(kinds: [Kind]) -> Bool { parse(kinds) is some(phrase) and phrase.is_sentence() }
 
 test "sentences" {
   // She tickled a purple goat.
@@ -17,7 +17,7 @@ test "sentences" {
   expect is_sentence([:opener, :definite, :plural, :linking, :degree, :adjective])
 
   // Then politely juggled a bucket of cheese.
-  expect is_sentence([:joiner, :manner, :flexible, :indefinite, :singular, :partitive, :substance])
+  expect is_sentence([:sequel, :manner, :flexible, :indefinite, :singular, :partitive, :substance])
 
   // She tickled a goat and a walrus.
   expect is_sentence([
@@ -32,8 +32,9 @@ test "sentences" {
 }
 
 test "a beginning isn't a sentence" {
-  expect parse([]) == :start and not is_sentence([])
-  expect parse([:pronoun, :transitive]) == :needs_object and not Phrase.needs_object.is_sentence
+  expect parse([]) == Phrase {} and not is_sentence([])
+  expect parse([:pronoun, :transitive])?.stage == :needs_object
+    and not Stage.needs_object.is_sentence
 }
 
 test "a noun agrees with its article" {
@@ -48,16 +49,23 @@ test "words out of place" {
   expect parse([:pronoun, :intransitive, :indefinite]) is none       // she galloped a
   expect parse([:pronoun, :intransitive, :partitive]) is none        // she galloped of
   expect parse([:pronoun, :intransitive, :manner, :manner]) is none  // she went glumly proudly
+  expect parse([:adder, :sequel, :sequel]) is none                   // and then then
+  expect parse([:pronoun, :upshot]) is none                          // she so
+  expect parse([:pronoun, :partitive]) is none                       // she of
+  expect parse([:plural, :partitive, :pronoun]) is none              // socks of she
+  expect parse([:pronoun, :linking, :preposition]) is none           // she became into
+  expect parse([:indefinite, :degree, :singular]) is none            // a very goat
+  expect parse([:pronoun, :degree, :intransitive]) is none           // she very galloped
 }
 
 test "a sentence has a verb, and doesn't end on a word that needs another" (choices: List<u8>) {
-  var phrase = Phrase.start, has_verb = false
+  var phrase = Phrase {}, has_verb = false
   for choice in choices {
     allowed = Kind.all.filter(kind => phrase.after(kind) is not none)
     chosen = allowed[choice % allowed.size]
     phrase = phrase.after(chosen) else panic("it was allowed")
     if chosen.part is :verb { has_verb = true }
-    if phrase.is_sentence {
+    if phrase.is_sentence() {
       expect has_verb and chosen.part is :noun | :verb | :adjective | :adverb
       expect chosen is not :transitive | :linking | :degree
     }
@@ -128,8 +136,8 @@ fn is_in_book(kinds: [Kind]) -> Bool { ends_of(["line"], kinds, 0).has(kinds.siz
 // A run of words that reaches each phrase.
 fn beginnings() -> Map<Phrase, List<Kind>> {
   var found = Map<Phrase, List<Kind>>()
-  found[:start] = []
-  for _ in Phrase.all {
+  found[Phrase {}] = []
+  for _ in Stage.all {
     for phrase, kinds in copy found {
       for kind in Kind.all {
         if phrase.after(kind) is some(next) and not found.has(next) { found[next] = kinds + [kind] }
@@ -153,7 +161,9 @@ test "every cell of the tables agrees with the book" {
   ]
 
   var disputed = List<List<Kind>>()
-  beginning = beginnings().get(each(Phrase.all)) else panic("no words reach this phrase")
+  plain =
+    beginnings().get(Phrase { stage: each(Stage.all) }) else panic("no words reach this stage")
+  beginning = if each(false, true) { plain + [:degree] } else { plain }
   for kind in Kind.all {
     for next in [List<Kind>()] + Kind.all.map(each => List.filled(1, each)) {
       for closing in closings {

@@ -5,7 +5,7 @@ import ./words { Rhyme, Stresses, Word }
 pub data Goal { pattern: Stresses, rhyme: Rhyme }
 
 // All that matters about the words so far: how many beats they fill, and what may follow them.
-pub data Position { beat: Size = 0, phrase: Phrase = :start }
+pub data Position { beat: Size = 0, phrase: Phrase = Phrase {} }
 
 // Why a word can't come next.
 pub type Refusal =
@@ -29,7 +29,7 @@ pub fn Goal.step(self, from: Position, word: Word) -> Verdict {
   if @pattern[from.beat..beat] != word.stresses { return :refused(:off_beat) }
   if beat == @pattern.size {
     if word.rhyme != @rhyme { return :refused(:no_rhyme) }
-    if not phrase.is_sentence { return :refused(:unfinished_sentence) }
+    if not phrase.is_sentence() { return :refused(:unfinished_sentence) }
   }
 
   :fits(Position { beat, phrase })
@@ -57,6 +57,7 @@ pub type Puzzle {
 // Every word fills at least one beat, so working back from the last beat settles each position
 // after all that it could lead to.
 pub fn Puzzle.new(take goal: Goal, take words: List<Word>) -> Puzzle {
+  phrases = Phrase.all()
   var open = Set<Position>()
   for beat in reverse 0..goal.pattern.size {
     // The later beats are settled, and nothing else has been added.
@@ -64,10 +65,10 @@ pub fn Puzzle.new(take goal: Goal, take words: List<Word>) -> Puzzle {
       open.has(seen) == (beat <= seen.beat < goal.pattern.size and reaches_end(goal, words, seen))
     }
 
-    for at, phrase in Phrase.all {
+    for at, phrase in phrases {
       invariant every seen: Position {
-        is_settled =
-          beat < seen.beat < goal.pattern.size or (seen.beat == beat and Int(seen.phrase) < at)
+        is_settled = beat < seen.beat < goal.pattern.size
+          or (seen.beat == beat and phrases[..at].has(seen.phrase))
         open.has(seen) == (is_settled and reaches_end(goal, words, seen))
       }
 

@@ -51,5 +51,6 @@ test "with no words, or none that rhymes, nothing helps" {
 }
 
 test "nothing follows a finished line" {
-  expect small_puzzle().helpful_words(Position { beat: 5, phrase: :has_object }).is_empty()
+  end = Position { beat: 5, phrase: Phrase { stage: :has_object } }
+  expect small_puzzle().helpful_words(end).is_empty()
 }

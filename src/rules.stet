@@ -7,7 +7,7 @@ import ./words { Stress, Word }
 pub spec fn beats(line: [Word]) -> [Stress] { line.flat_map(word => word.stresses) }
 
 pub spec fn parse(line: [Word]) -> Phrase? {
-  last = line.last() else return :start
+  last = line.last() else return Phrase {}
   (try parse(line[..line.size - 1])).after(last.kind)
 }
 
@@ -15,7 +15,7 @@ pub spec fn parse(line: [Word]) -> Phrase? {
 pub spec fn is_last_line(goal: Goal, line: [Word]) -> Bool {
   beats(line) == goal.pattern
     and (line.last() is some(last) and last.rhyme == goal.rhyme)
-    and (parse(line) is some(phrase) and phrase.is_sentence)
+    and (parse(line) is some(phrase) and phrase.is_sentence())
 }
 
 pub spec fn completes(goal: Goal, vocabulary: [Word], line: [Word], rest: [Word]) -> Bool {

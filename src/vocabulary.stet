@@ -22,9 +22,11 @@ fn gather() -> List<Word> {
 
 fn unrhymed(kind: Kind) -> Str {
   match kind {
-    :opener => "so till un-TIL"
-    :joiner => "then but"
+    :opener => "till un-TIL"
+    :joiner => "but"
     :adder => "and"
+    :upshot => "so"
+    :sequel => "then"
     :pronoun => ""  // Each poem brings its own.
     :indefinite => "a"
     :definite => "the"
@@ -74,7 +76,8 @@ fn unrhymed(kind: Kind) -> Str {
     :flexible => """
       ate ran sang BOUNCED SNIFFED JUG-gled PAINT-ed NIB-bled KNIT-ted WHIS-tled ex-PLOD-ed sa-LUT-ed
       """
-    :linking => "turned looked felt seemed be-CAME"
+    :linking => "seemed be-CAME"
+    :half_linking => "turned looked felt"
     :manner => """
       GLUM-ly PROUD-ly SOFT-ly WILD-ly
       MER-ri-ly GRACE-ful-ly NOIS-i-ly SHEEP-ish-ly SOL-emn-ly

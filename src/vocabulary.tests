@@ -60,7 +60,7 @@ fn could_be(kind: Kind, spelling: Str) -> Bool {
   is_uncounted = uncounted_nouns.words().has(spelling)
 
   match kind {
-    :transitive | :intransitive | :flexible | :linking => is_past
+    :transitive | :intransitive | :flexible | :linking | :half_linking => is_past
     :plural => is_plural or is_uncounted
     :singular | :substance => not (is_plural or is_uncounted)
     :manner => spelling.ends_with("ly")
@@ -68,8 +68,10 @@ fn could_be(kind: Kind, spelling: Str) -> Bool {
     :definite => spelling == "the"
     :adder => spelling == "and"
     :partitive => spelling == "of"
-    :joiner => "then but".words().has(spelling)
-    :opener => "so till until".words().has(spelling)
+    :joiner => spelling == "but"
+    :upshot => spelling == "so"
+    :sequel => spelling == "then"
+    :opener => "till until".words().has(spelling)
     :pronoun => false
     :adjective | :direction | :degree | :preposition => true
   }

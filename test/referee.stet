@@ -8,7 +8,7 @@ pub data Referee { pattern: List<Stress>, rhyme: Rhyme, vocabulary: List<Word> }
 pub fn Referee.accepts(self, line: [Word]) -> Bool {
   beats(line) == @pattern
     and line.last()?.rhyme == @rhyme
-    and (parse(line) is some(phrase) and phrase.is_sentence)
+    and (parse(line) is some(phrase) and phrase.is_sentence())
 }
 
 // Whether the word, if it came next, would lead to a line that's accepted.
@@ -37,7 +37,7 @@ fn Referee.can_finish(self, edit line: List<Word>, edit tried: Set<(Int, Phrase)
 fn beats(line: [Word]) -> List<Stress> { line.flat_map(word => word.stresses) }
 
 fn parse(line: [Word]) -> Phrase? {
-  var phrase = Phrase.start
+  var phrase = Phrase {}
   for word in line { phrase = try phrase.after(word.kind) }
   phrase
 }
