@@ -68,6 +68,9 @@ fn run_on_screen(folder: Path, edit app: App) -> ui.Ending {
 
 // Returns the exit code.
 fn play(folder: Path, edit app: App) -> u8 {
+  // App's claims are about its methods, so they wouldn't notice a new App in place of this one.
+  claim never uses App.new
+
   ending = run_on_screen(folder, edit app) catch e {
     return io.report(1, "lastline: can't use the terminal: {e}")
   }
