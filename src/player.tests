@@ -39,3 +39,55 @@ pub fn play_row(edit round: Round, aim: Aim) {
   for direction in moves(round, aim) { round.steer(direction) }
   round.tick()
 }
+
+fn after_press(basket: Basket, press: Direction?) -> Basket {
+  var moved = copy basket
+  if press is some(direction) { moved.steer(direction) }
+  moved
+}
+
+const places: List<Basket> = all_places()
+const presses: List<Direction?> = [none, :left, :right]
+
+// Where the basket can be at the next tick, if one press a row is then to catch the word in the
+// `wanted` row and dodge the others.
+fn safe_places(round: Round, wanted: Size?) -> List<Basket> {
+  var safe = copy places
+  for row, drop in round.sky.drops {
+    safe = places.filter(basket => {
+      (drop is some(falling) and basket.is_under(falling)) == (wanted == row)
+        and presses.any(press => safe.has(after_press(basket, press)))
+    })
+  }
+
+  safe
+}
+
+fn all_places() -> List<Basket> {
+  var basket = Basket.new(), found = List<Basket>()
+  for direction in Direction.all {
+    for _ in 0..sky.columns {
+      basket.steer(direction)
+      found.push_unique(basket)
+    }
+  }
+
+  found
+}
+
+// Presses one key at most, toward the lowest helpful word that can be reached safely.
+pub fn play_row_slowly(edit round: Round) {
+  var targets = List<Size?>()
+  for row, drop in reverse round.sky.drops {
+    if drop is some(falling) and is_helpful(round.line, falling.word) { targets.push(row) }
+  }
+
+  for wanted in targets + [none] {
+    safe = safe_places(round, wanted)
+    press = presses.first_where(each => safe.has(after_press(round.basket, each))) else continue
+    if press is some(direction) { round.steer(direction) }
+    return round.tick()
+  }
+
+  panic("one press a row can't dodge these words")
+}

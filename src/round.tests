@@ -21,6 +21,17 @@ test "a careful player finishes every poem, and loses no heart" {
   expect round.hearts == max_hearts and referee_of(round.line).accepts(round.line.words)
 }
 
+// At the fastest pace, that's a key every 0.3 s.
+test "one press a row is enough to win under the most crowded sky, with no heart lost" {
+  number = each(0..poems.all.size)
+  var round = start(number, u64(number), crowding: 90)
+  for _ in 0..300 {
+    if round.outcome() is :playing { player.play_row_slowly(edit round) }
+  }
+
+  expect round.outcome() is :won and round.hearts == max_hearts
+}
+
 test "three bad catches lose the round, and then nothing moves" {
   var round = start(0, 1)
   play_until(edit round, :catch_harmful, now => now.outcome() is :lost)
