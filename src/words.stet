@@ -35,6 +35,8 @@ pub data Word {
 
 // Makes a word from syllables such as "ba-NA-na", where the strong ones are in capitals.
 pub fn Word.new(syllables: Str, kind: Kind, rhyme: Rhyme? = none) -> Word {
+  require 1 <= syllables.replace("-", "").size <= max_letters
+
   Word { shown: syllables.replace("-", ""), stresses: stresses_of(syllables), kind, rhyme }
 }
 
