@@ -42,5 +42,5 @@
 - Opening the collection, or making the terminal too small, pauses the game.
 - The collection holds the same limerick only once. A game in progress isn't saved.
 - If a save fails, the game says so, and tries again at the next limerick and on leaving. What still
-  can't be saved is printed, and the exit code is 1, unless a signal ended the game.
+  can't be saved is printed, even after a signal. The exit code is then 1, or the signal's.
 - If the collection's file can't be read, the game doesn't start, and leaves the file alone.

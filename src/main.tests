@@ -119,6 +119,17 @@ test "a limerick that can't be saved at all is printed" with scenarios {
   })
 }
 
+test "it's printed even if a signal ends the game" with scenarios {
+  at_home(() => {
+    game = start_game()
+    main_host().edit_disk(disk => disk.free_bytes = 0)
+    first_line = finish_limerick(game)
+    game.signal(each(:term, :hup))
+    expect game.wait_for_exit(10s) is not none
+    expect screen(game).contains(first_line) and screen(game).contains("couldn't be saved")
+  })
+}
+
 test "a save that failed is shown, and is tried again with the next limerick" with scenarios {
   at_home(() => {
     game = start_game()
