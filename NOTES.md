@@ -14,12 +14,12 @@
 - **What does a bad catch do?** The spec doesn't say. Here the word bounces out and costs a heart,
   so a line never becomes impossible to finish. It's lost only when the hearts run out.
 - **What if the collection's file is removed or edited while a game is running?** The next save puts
-  back every limerick that the game knows of, since it may hold the only copy. So to delete one by
-  hand, quit first.
+  back every limerick that the game knows of, since it may hold the only copy. So to delete or
+  reword one by hand, quit first.
 
 ## Rules that must always hold
 1. My line is accepted only if its stored stresses fill the pattern exactly, its last word rhymes,
-   and it's a sentence.
+   and it's a sentence by the game's grammar.
 2. I'm never punished for a word that could have led to a finished line, and never left with a line
    that can't be finished.
 3. While I'm playing, a word that leads to a finished line is always in the air, and
@@ -39,8 +39,10 @@
 - Words take 0.8 s to fall a row at first. Each limerick takes 0.05 s off that, down to 0.3 s.
   Each of the first nine also makes the sky more crowded, and then it stays that way.
 - All the poems come up, in a random order, before any is repeated.
-- Opening the collection, or making the terminal too small, pauses the game.
+- Opening the collection, or making the terminal too small, pauses the game. Ctrl-Z doesn't, so
+  the words fall again as soon as it's back in the foreground.
 - The collection holds the same limerick only once. A game in progress isn't saved.
 - If a save fails, the game says so, and tries again at the next limerick and on leaving. What still
   can't be saved is printed, even after a signal. The exit code is then 1, or the signal's.
-- If the collection's file can't be read, the game doesn't start, and leaves the file alone.
+- If the collection's file can't be read, the game doesn't start, and leaves the file alone. That
+  includes a file that's a link out of its folder, though the folder itself may be a link.

@@ -11,8 +11,9 @@ fall, and you run a basket beneath them to catch the ones that finish it.
 
 Capitals are strong syllables, and a word's color is its part of speech. A catch has to fit the
 grammar and the beat, and leave room for the rhyme. Any other catch bounces out and costs one of
-your three hearts. A word scores its length squared, but a long one is harder to get around. Each
-limerick that you finish brings a faster one, and goes into your collection.
+your three hearts. The game knows only simple sentences, so the row under the sky names the parts of
+speech that could come next. A word scores its length squared, but a long one is harder to get
+around. Each limerick that you finish brings a faster one, and goes into your collection.
 
 ## Running it
 It needs a terminal of at least 80 by 24.
@@ -35,6 +36,7 @@ The collection is `collection.json` in `$XDG_DATA_HOME/lastline`, or else in
 ## What's proved
 Here a *finished line* is one whose stored stresses fill the pattern exactly, whose last word has the
 poem's stored rhyme, and which is a sentence by the tables in src/grammar.stet (see src/rules.stet).
+Nothing proves that those tables are English, and NOTES.md lists good English that they refuse.
 
 **The line**
 - You win a round exactly when your line is a finished line.
@@ -83,6 +85,8 @@ poem's stored rhyme, and which is a sentence by the tables in src/grammar.stet (
 - The poems. Each one's stored rhyme and hero are compared with its text, and its puzzle with a
   limerick's beat and the vocabulary.
 - The grammar's tables, by examples and against the same grammar written as rules.
+- That the pace can be kept up. A player who presses one key a row, which is one every 0.3 s at the
+  fastest, wins each poem under the most crowded sky with no heart lost.
 - That the keys and the timer reach the game, that more words fall as the sky's setting rises, the
   order of the poems, and the total score.
 - All that's drawn, including the text of a finished line. One test reads from the screen which
@@ -96,4 +100,5 @@ through, and not compared with a dictionary.
 
 ## Adding to it
 Words are in src/vocabulary.stet, and poems are in src/poems.stet. List a new word in src/ear.tests
-too, unless it's one strong syllable.
+too, unless it's one strong syllable. To change the grammar, change the book in src/grammar.tests,
+and then make src/grammar.stet agree with it.
