@@ -15,6 +15,15 @@ your three hearts. The game knows only simple sentences, so the row under the sk
 speech that could come next. A word scores its length squared, but a long one is harder to get
 around. Each limerick that you finish brings a faster one, and goes into your collection.
 
+Some good English is refused, since no grammar knows all of it. This one leaves out:
+- a word's other uses, since each has one stored kind: "went insane", "flew a plane", "so big",
+  "seemed like"
+- "away", "instead" and their like anywhere but straight after the verb: "took the goat home",
+  "waddled serenely away"
+- a noun as a new subject straight after an object and "and": "tickled a goat and the walrus fled"
+- other uses of "and": "a goat and a walrus fled", "big and wet", "a goat and then a walrus"
+- rarer orders: "with a spoon he fled", "very very big", "a pudding spoon", "bought a goat a hat"
+
 ## Running it
 It needs a terminal of at least 80 by 24.
 
@@ -36,7 +45,7 @@ The collection is `collection.json` in `$XDG_DATA_HOME/lastline`, or else in
 ## What's proved
 Here a *finished line* is one whose stored stresses fill the pattern exactly, whose last word has the
 poem's stored rhyme, and which is a sentence by the tables in src/grammar.stet (see src/rules.stet).
-Nothing proves that those tables are English, and NOTES.md lists good English that they refuse.
+Nothing proves that those tables are English.
 
 **The line**
 - You win a round exactly when your line is a finished line.

@@ -73,7 +73,7 @@ test "a sentence has a verb, and doesn't end on a word that needs another" (choi
 }
 
 // English as a book would give it, for the kinds of word that fall. It says what a player may
-// write, so change it first and make the tables follow. NOTES.md lists the English that it leaves
+// write, so change it first and make the tables follow. README.md lists the English that it leaves
 // out. A name that has no rule is a kind of word. Straight after an object, "and the" begins
 // another object and never a subject, so there `more_but_and` leaves "and" to `after_object`.
 const book = """
