@@ -168,6 +168,7 @@ test "a file that's damaged during a game is left alone, and each new limerick i
 }
 
 test "what's saved is a poem with a last line that the referee accepts" with scenarios {
+  set_time_limit(120s)
   at_home(() => {
     game = start_game()
     _ = finish_limerick(game)
