@@ -89,8 +89,7 @@ Nothing proves that those tables are English.
 
 ## What's only tested
 - The stored words. Their stresses are compared with a second list in src/ear.tests, and their
-  rhymes with their spelling. Kinds are checked only as far as spelling shows them, so "a walrus"
-  could be stored as an adjective, or "tickled" as needing no object.
+  rhymes with their spelling. Every word's kind is compared with a second list in src/usage.tests.
 - The poems. Each one's stored rhyme and hero are compared with its text, and its puzzle with a
   limerick's beat and the vocabulary.
 - The grammar's tables, by examples and against the same grammar written as rules.
@@ -104,10 +103,10 @@ Nothing proves that those tables are English.
   disk, signals, a damaged or missing file and two games at once, and beside 50,000 limericks.
 
 The test players choose their words by test/referee.stet, a plain search that doesn't use the game's
-look-ahead. Nothing checks that the poems' four lines scan. The two lists of stresses were only read
-through, and not compared with a dictionary.
+look-ahead. Nothing checks that the poems' four lines scan. The lists of stresses and kinds were only
+read through, and not compared with a dictionary.
 
 ## Adding to it
-Words are in src/vocabulary.stet, and poems are in src/poems.stet. List a new word in src/ear.tests
-too, unless it's one strong syllable. To change the grammar, change the book in src/grammar.tests,
-and then make src/grammar.stet agree with it.
+Words are in src/vocabulary.stet, and poems are in src/poems.stet. List a new word in
+src/usage.tests too, and in src/ear.tests unless it's one strong syllable. To change the grammar,
+change the book in src/grammar.tests, and then make src/grammar.stet agree with it.

@@ -42,6 +42,15 @@ test "plain English that scans and rhymes is accepted" {
   expect line_of(opening, spellings).is_accepted()
 }
 
+test "a verb takes its object, and a noun doesn't pass for an adjective" {
+  borrowed = moon_line("he borrowed a goat with a spoon")
+  expect borrowed.is_accepted() and borrowed.points() == 127
+
+  // Only as an adjective could it lead on, to "old spoon".
+  var tickled = moon_line("he tickled a")
+  expect tickled.add(find(tickled, "penguin")) == :dead_end
+}
+
 test "a word that's refused leaves the line as it was" {
   var line = moon_line("and galloped away with a")
   expect line.add(find(line, "goat")) == :no_rhyme

@@ -2,7 +2,8 @@
 // word that could go either way is stored one way only, and the player sees which.
 //
 // A word that rhymes with a poem has to be listed under that rhyme, or it would be refused
-// unfairly. Unless a word is one strong syllable, it's also listed in ear.tests, by how it's said.
+// unfairly. Each word is also listed in usage.tests, by how it's used. Unless it's one strong
+// syllable, it's in ear.tests too, by how it's said.
 import ./grammar { Kind }
 import ./words { Rhyme, Word }
 

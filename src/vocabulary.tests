@@ -1,4 +1,5 @@
 import ./ear { chant_of, endings }
+import ./usage { kinds_of }
 import ./words { stresses_of }
 
 test "a word is stored once" {
@@ -79,6 +80,10 @@ fn could_be(kind: Kind, spelling: Str) -> Bool {
 
 test "a word's spelling suits its kind" {
   expect all.filter(word => not could_be(word.kind, word.spelling())).map(word => word.shown) == []
+}
+
+test "a word's stored kind is the way that it's used" {
+  expect all.filter(word => kinds_of(word.spelling()) != [word.kind]).map(word => word.shown) == []
 }
 
 test "a word is listed under the rhyme that it ends with, and no other" {
