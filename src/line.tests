@@ -42,6 +42,41 @@ test "plain English that scans and rhymes is accepted" {
   expect line_of(opening, spellings).is_accepted()
 }
 
+// Whether the game takes each of these words in turn, and they finish the line.
+fn wins(opening: Str, spellings: Str) -> Bool {
+  var line = line_of(opening, "")
+  spellings.words().all(spelling => line.add(find(line, spelling)) is none) and line.is_accepted()
+}
+
+test "nobody seemed or looked a thing that doesn't begin with a" {
+  lines = [
+    ("A vicar", "most ridiculous trousers seemed steak"),
+    ("A lady", "she very serenely looked brie"),
+    ("A daring", "the very old walrus seemed jelly"),
+    ("A daring", "the very old goat seemed old jelly"),
+    ("There was", "the very old goat seemed the prune"),
+    ("A vicar", "and a very old goat looked his rake"),
+  ]
+
+  expect lines.filter(((opening, spellings)) => wins(opening, spellings)) == []
+}
+
+test "the other uses of such verbs win" {
+  (opening, spellings, points) = each(
+    ("A vicar", "most ridiculous trousers seemed fake", 232),
+    ("A vicar", "most ridiculous trousers looked fake", 232),
+    ("A vicar", "most ridiculous trousers turned steak", 241),
+    ("A vicar", "most ridiculous trousers felt steak", 221),
+    ("A keeper", "and a very old goat seemed a shoe", 104),
+    ("A keeper", "and a very old goat looked a shoe", 104),
+    ("A duchess", "she looked under a hairy baboon", 132),
+    ("There was", "the goat looked away with a spoon", 119),
+    ("A duchess", "she became the enormous baboon", 154),
+  )
+
+  expect wins(opening, spellings) and line_of(opening, spellings).points() == points
+}
+
 test "a verb takes its object, and a noun doesn't pass for an adjective" {
   borrowed = moon_line("he borrowed a goat with a spoon")
   expect borrowed.is_accepted() and borrowed.points() == 127
