@@ -1,3 +1,5 @@
+import ./vocabulary
+
 fn parse(kinds: [Kind]) -> Phrase? {
   var phrase = Phrase {}
   for kind in kinds { phrase = try phrase.after(kind) }
@@ -70,6 +72,39 @@ test "a sentence has a verb, and doesn't end on a word that needs another" (choi
       expect chosen is not :transitive | :linking | :degree
     }
   }
+}
+
+// These phrases, and all that any run of adjectives and adverbs leads to from them.
+fn with_modifiers(phrases: [Phrase]) -> Set<Phrase> {
+  var found = Set.of(phrases)
+  for _ in Phrase.all() {
+    for phrase in found.keys() {
+      for kind in Kind.all.filter(each => each.part is :adjective | :adverb) {
+        if phrase.after(kind) is some(next) { found.add(next) }
+      }
+    }
+  }
+
+  found
+}
+
+// This goes by the verb itself, so it holds whatever kind the verb is stored as.
+test "which nouns and articles can follow a linking verb, wherever it is in a line" {
+  any_thing: List<Kind> = [:indefinite, :definite, :plural, :substance]
+  (spelling, expected) = each(
+    ("seemed", List.filled(1, Kind.indefinite)),
+    ("looked", List.filled(1, Kind.indefinite)),
+    ("became", any_thing),
+    ("turned", any_thing),
+    ("felt", any_thing),
+  )
+
+  word = vocabulary.all.first_where(each => each.spelling() == spelling) else panic("no such word")
+  reached = with_modifiers(Phrase.all().filter_map(phrase => phrase.after(word.kind)))
+  allowed = Kind.all.filter(
+    kind => kind.part is :noun | :article and reached.any(phrase => phrase.after(kind) is not none)
+  )
+  expect allowed == expected
 }
 
 // English as a book would give it, for the kinds of word that fall. It says what a player may
