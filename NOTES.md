@@ -1,7 +1,9 @@
 # Notes
 
 ## Open questions about the spec
-None.
+- **Should "seemed a pig and the prune" be refused?** What somebody "seemed" must begin with "a" or
+  "an". This does, so it's accepted, as "seemed a bucket of jam" is. The alternative is to ask the
+  same of each thing that "and" adds.
 
 ## Rules that must always hold
 1. My line is accepted only if its stored stresses fill the pattern exactly, its last word rhymes,
@@ -34,6 +36,8 @@ None.
 - Each poem begins with three hearts and two licenses. Licenses don't carry over or score. Losing
   the hearts ends the game, and that line scores nothing.
 - The grammar isn't to be widened, though it refuses some good English.
+- The thing that somebody "seemed" or "looked" must begin with "a" or "an". An adjective alone will
+  do, as will "looked under" and "looked away". "Became", "turned" and "felt" take any thing.
 - Words take 0.8 s to fall a row at first. Each limerick takes 0.05 s off that, down to 0.3 s.
   Each of the first nine also makes the sky more crowded, and then it stays that way.
 - All the poems come up, in a random order, before any is repeated.

@@ -1,5 +1,6 @@
 // Chooses which word falls next.
 import random { Rng }
+import ./grammar { Kind }
 import ./line { Line }
 import ./puzzle { Position }
 import ./words { Word }
@@ -57,9 +58,16 @@ fn pick(candidates: [Word], line: Line, in_air: [Word], edit rng: Rng) -> Word? 
 
   fresh = candidates.filter(word => not is_stale(word, line, in_air))
   pool = if fresh.is_empty() { copy candidates } else { fresh }
-  kinds = Set.of(pool.map(word => word.kind)).keys()
+  kinds = Set.of(pool.map(word => drawn_as(word.kind))).keys()
   kind = try rng.choice(kinds)
-  rng.choice(pool.filter(word => word.kind == kind))
+  rng.choice(pool.filter(word => drawn_as(word.kind) == kind))
+}
+
+// With a share each, "seemed" and "looked" would crowd out the other verbs.
+table drawn_as(kind: Kind) -> Kind {
+  :seeming      => :linking
+  :half_seeming => :half_linking
+  else          => kind
 }
 
 // A line may well need a small word twice.

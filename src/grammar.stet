@@ -31,6 +31,8 @@ pub table Kind | part: PartOfSpeech {
   flexible     | :verb    // "juggled", which may
   linking      | :verb    // "became"
   half_linking | :verb    // "turned", which can also be intransitive
+  seeming      | :verb    // "seemed old" or "seemed a shoe", but not "seemed jelly"
+  half_seeming | :verb    // "looked", which can also be intransitive
   manner       | :adverb  // "politely"
   direction    | :adverb  // "away"
   degree       | :adverb  // "terribly"
@@ -39,32 +41,34 @@ pub table Kind | part: PartOfSpeech {
 }
 
 // How far a sentence has got. Each comment is an example of the words so far.
-pub table Stage    | is_sentence: Bool {
-  start            | false
-  needs_subject    | false  // till
-  joined           | false  // and
-  resumed          | false  // and then
-  singular_subject | false  // a purple
-  any_subject      | false  // the purple
-  bare_subject     | false  // purple
-  noun_subject     | false  // a bucket
-  within_subject   | false  // a bucket of
-  has_subject      | false  // she
-  needs_action     | false  // she then
-  needs_verb       | false  // she politely
-  needs_object     | false  // she tickled
-  singular_object  | false  // she tickled a
-  any_object       | false  // she tickled the
-  bare_object      | false  // she tickled purple
-  object_or_verb   | false  // she tickled a goat and
-  needs_quality    | false  // she became
-  has_verb         | true   // she galloped
-  may_have_object  | true   // she juggled
-  may_have_quality | true   // she turned
-  has_object       | true   // she tickled a goat
-  has_quality      | true   // she became purple
-  rounded_off      | true   // she galloped away
-  has_manner       | true   // she galloped merrily
+pub table Stage     | is_sentence: Bool {
+  start             | false
+  needs_subject     | false  // till
+  joined            | false  // and
+  resumed           | false  // and then
+  singular_subject  | false  // a purple
+  any_subject       | false  // the purple
+  bare_subject      | false  // purple
+  noun_subject      | false  // a bucket
+  within_subject    | false  // a bucket of
+  has_subject       | false  // she
+  needs_action      | false  // she then
+  needs_verb        | false  // she politely
+  needs_object      | false  // she tickled
+  singular_object   | false  // she tickled a
+  any_object        | false  // she tickled the
+  bare_object       | false  // she tickled purple
+  object_or_verb    | false  // she tickled a goat and
+  needs_quality     | false  // she became
+  needs_likeness    | false  // she seemed
+  has_verb          | true   // she galloped
+  may_have_object   | true   // she juggled
+  may_have_quality  | true   // she turned
+  may_have_likeness | true   // she looked
+  has_object        | true   // she tickled a goat
+  has_quality       | true   // she became purple
+  rounded_off       | true   // she galloped away, or she seemed purple
+  has_manner        | true   // she galloped merrily
 }
 
 pub data Phrase {
@@ -115,8 +119,10 @@ fn Stage.after(self, kind: Kind) -> Stage? {
       resume(kind) else begin_object(kind) else begin_action(kind)
     }
     :needs_quality => describe(kind)
+    :needs_likeness => liken(kind)
     :may_have_object => begin_object(kind) else extend(self, kind)
     :may_have_quality => describe(kind) else extend(self, kind)
+    :may_have_likeness => liken(kind) else extend(self, kind)
     // "Became purple" may go on to "became purple jam".
     :has_quality => continue_object(:bare_object, kind) else extend(self, kind)
     :has_verb | :has_object | :rounded_off | :has_manner => extend(self, kind)
@@ -169,6 +175,8 @@ table verb(kind: Kind) -> Stage? {
   :flexible     => :may_have_object
   :linking      => :needs_quality
   :half_linking => :may_have_quality
+  :seeming      => :needs_likeness
+  :half_seeming => :may_have_likeness
   else          => none
 }
 
@@ -193,12 +201,20 @@ fn describe(kind: Kind) -> Stage? {
   if kind is :adjective { :has_quality } else { begin_object(kind) }
 }
 
+// Says what the subject seemed.
+table liken(kind: Kind) -> Stage? {
+  :adjective  => :rounded_off
+  :indefinite => :singular_object
+  else        => none
+}
+
 // Carries on from what is already a sentence.
 table extend(stage: Stage, kind: Kind) -> Stage? {
   :has_object                   | :adder       => :object_or_verb
   :has_object                   | :partitive   => :needs_object
   :has_verb or :may_have_object | :direction   => :rounded_off
   :may_have_quality             | :direction   => :rounded_off
+  :may_have_likeness            | :direction   => :rounded_off
   :has_manner                   | :manner      => none
   _                             | :manner      => :has_manner
   _                             | :preposition => :needs_object

@@ -69,7 +69,7 @@ test "a sentence has a verb, and doesn't end on a word that needs another" (choi
     if chosen.part is :verb { has_verb = true }
     if phrase.is_sentence() {
       expect has_verb and chosen.part is :noun | :verb | :adjective | :adverb
-      expect chosen is not :transitive | :linking | :degree
+      expect chosen is not :transitive | :linking | :seeming | :degree
     }
   }
 }
@@ -128,7 +128,9 @@ const book = """
   action = verb | how verb
   verb = transitive object | flexible object | linking complement | half_linking complement
   verb = intransitive after_verb | flexible after_verb | half_linking after_verb
+  verb = seeming likeness | half_seeming likeness | half_seeming after_verb
   complement = quality more | object
+  likeness = quality more | indefinite qualities one_thing after_object
   object = thing after_object
   after_verb = more | direction more
   after_object = more_but_and | partitive object | adder object | adder action

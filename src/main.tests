@@ -108,6 +108,20 @@ test "if the file is removed during a game, the next save puts back what it held
   })
 }
 
+test "a saved limerick stays as it is, even if the game wouldn't accept it now" with scenarios {
+  old_one = collection.Limerick {
+    lines: ["a", "b", "c", "d", "Most ridiculous trousers seemed steak!"],
+    points: 241,
+  }
+
+  at_home(() => {
+    write_file(file, json.encode(Collection { limericks: [old_one] }))
+    _ = finish_limerick(start_game())
+    saved = json.decode<Collection>(read_file(file) else "").limericks
+    expect saved.size == 2 and saved[0] == old_one
+  })
+}
+
 test "a limerick that can't be saved at all is printed" with scenarios {
   at_home(() => {
     game = start_game()

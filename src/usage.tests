@@ -65,10 +65,14 @@ fn words_used_as(kind: Kind) -> Str {
     :flexible => """
       ate bounced exploded juggled knitted nibbled painted ran saluted sang sniffed whistled wrote
       """
-    // "He _ old", but not just "He _"
-    :linking => "became seemed"
-    // Both "He _ old" and "He _ under a goat"
-    :half_linking => "felt looked turned"
+    // "He _ old" and "He _ jelly", but not just "He _"
+    :linking => "became"
+    // "He _ old", "He _ jelly" and "He _ under a goat"
+    :half_linking => "felt turned"
+    // "He _ old", but not "He _ jelly" or just "He _"
+    :seeming => "seemed"
+    // "He _ old" and "He _ under a goat", but not "He _ jelly"
+    :half_seeming => "looked"
     // Both "He _ fled" and "He fled _"
     :manner => """
       discreetly glumly gracefully merrily noisily politely proudly serenely sheepishly softly

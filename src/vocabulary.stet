@@ -77,8 +77,10 @@ fn unrhymed(kind: Kind) -> Str {
     :flexible => """
       ate ran sang BOUNCED SNIFFED JUG-gled PAINT-ed NIB-bled KNIT-ted WHIS-tled ex-PLOD-ed sa-LUT-ed
       """
-    :linking => "seemed be-CAME"
-    :half_linking => "turned looked felt"
+    :linking => "be-CAME"
+    :half_linking => "turned felt"
+    :seeming => "seemed"
+    :half_seeming => "looked"
     :manner => """
       GLUM-ly PROUD-ly SOFT-ly WILD-ly
       MER-ri-ly GRACE-ful-ly NOIS-i-ly SHEEP-ish-ly SOL-emn-ly

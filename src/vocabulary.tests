@@ -62,6 +62,7 @@ fn could_be(kind: Kind, spelling: Str) -> Bool {
 
   match kind {
     :transitive | :intransitive | :flexible | :linking | :half_linking => is_past
+    :seeming | :half_seeming => is_past
     :plural => is_plural or is_uncounted
     :singular | :substance => not (is_plural or is_uncounted)
     :manner => spelling.ends_with("ly")

@@ -25,6 +25,17 @@ test news {
   "he tickled a goat and he"        => `"he" leaves no room for the rhyme.`
 }
 
+test "only an adjective can end a line after seemed" {
+  poem = poems.all.first_where(each => each.lines[0].starts_with("A vicar")) else panic("no poem")
+  var line = Line.start(poem.puzzle()) else panic("it can't be finished")
+  for spelling in "most ridiculous trousers seemed".words() {
+    word = line.puzzle.words.first_where(each => each.spelling() == spelling) else panic("no word")
+    expect line.add(word) is none
+  }
+
+  expect hint(line).map(run => run.text).join("") == "Next DUM: adjective"
+}
+
 test "the hint names exactly the parts of speech that would help, and fits the screen" {
   var line = Line.start(each(poems.all).puzzle()) else panic("it can't be finished")
   var rng = random.new(2)
