@@ -212,6 +212,48 @@ test "q quits, Ctrl-C isn't a success, and neither saves an unfinished line" wit
   })
 }
 
+// Presses Ctrl-Z, and then does as `fg` would.
+fn suspend_and_return(game: HostProcess) -> Text {
+  game.type_text("\x1a")
+  expect not screen(game).contains("quit")
+  game.signal(:cont)
+  screen(game)
+}
+
+fn sky_of(shown: Str) -> Text { shown.lines()[8..20].join("\n") }
+
+test "after Ctrl-Z and fg, no word moves until Space" with scenarios {
+  at_home(() => {
+    game = start_game()
+    game.type_text(" ")
+    before = sky_of(screen(game))
+    expect suspend_and_return(game).contains("Paused")
+    _ = tasks.sleep(1m)
+    expect sky_of(screen(game)) == before
+
+    game.type_text(" ")
+    _ = tasks.sleep(1s)
+    expect sky_of(screen(game)) != before
+  })
+}
+
+test "any other screen comes back from Ctrl-Z as it was" with scenarios {
+  (keys, text) = each(
+    ("", "Press Space to begin"),
+    (" ", "Read the poem"),
+    ("   ", "Paused"),
+    ("  c", "Your collection"),
+  )
+
+  at_home(() => {
+    game = start_command("", has_terminal: true)
+    _ = screen(game)
+    game.type_text(keys)
+    before = screen(game)
+    expect before.contains(text) and suspend_and_return(game) == before
+  })
+}
+
 test "it says so if there's no home to keep the collection in" with scenarios {
   scenarios.run(main, autostart: false, settings: ["HOME="], () => {
     result = run_command("")

@@ -6,6 +6,7 @@ const left = "\x1b[D"
 const right = "\x1b[C"
 const down = "\x1b[B"
 const backspace = "\x7f"
+const ctrl_z = "\x1a"
 
 type Table { app: App, session: ui.Session }
 
@@ -217,4 +218,31 @@ test "no key changes a game that's paused, or behind the collection" {
   paused = game.press(" ")
   _ = game.press(each("as" + backspace, "cas \r" + backspace + "c"))
   expect game.wait(1m) == paused
+}
+
+type Visit = title | ready | running | paused | won | lost
+
+fn Table.visit(edit self, visit: Visit) {
+  _ = @press(match visit {
+    :title => ""
+    :ready => " "
+    :running | :won | :lost => "  "
+    :paused => "   "
+  })
+
+  if visit is :won { _ = @finish_round(:catch_helpful) }
+  if visit is :lost { _ = @finish_round(:catch_harmful) }
+}
+
+// A Session can't be resumed, so what happens next is tested in main.tests.
+test "Ctrl-Z pauses a running game as Space does, and leaves any other screen as it was" {
+  var game = Table(), twin = Table()
+  visit = each(Visit.all)
+  game.visit(visit)
+  twin.visit(visit)
+  keys = each("", "c", "as")
+  expect game.press(keys) == twin.press(keys)
+
+  expected = twin.press(if twin.app.mode is :running { " " } else { "" })
+  expect game.press(ctrl_z) == expected
 }
