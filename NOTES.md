@@ -41,8 +41,8 @@
 - Words take 0.8 s to fall a row at first. Each limerick takes 0.05 s off that, down to 0.3 s.
   Each of the first nine also makes the sky more crowded, and then it stays that way.
 - All the poems come up, in a random order, before any is repeated.
-- Opening the collection, or making the terminal too small, pauses the game. Ctrl-Z doesn't, so
-  the words fall again as soon as it's back in the foreground.
+- Opening the collection, or making the terminal too small, pauses the game. Ctrl-Z suspends the
+  program, and a game that was running comes back paused. Any other screen comes back as it was.
 - The collection holds the same limerick only once. A game in progress isn't saved.
 - A limerick that's deleted or reworded by hand during a game comes back at the next save, since a
   spare copy is better than a lost one.

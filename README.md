@@ -37,6 +37,7 @@ It needs a terminal of at least 80 by 24.
 | Backspace | toss out your last word |
 | Space or Enter | start, pause, or go on |
 | `c` | open or close the collection, which the arrows scroll |
+| Ctrl-Z | pause, and suspend until `fg` |
 | `q` | quit |
 
 The collection is `collection.json` in `$XDG_DATA_HOME/lastline`, or else in
@@ -97,6 +98,7 @@ Nothing proves that those tables are English.
   fastest, wins each poem under the most crowded sky with no heart lost.
 - That the keys and the timer reach the game, that more words fall as the sky's setting rises, the
   order of the poems, and the total score.
+- That Ctrl-Z pauses, from every screen and from a real shell.
 - All that's drawn, including the text of a finished line. One test reads from the screen which
   words should be caught.
 - When a save is tried, and printing what can't be saved. Saving is tested through crashes, a full

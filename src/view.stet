@@ -7,6 +7,12 @@ import ./wording { bad, bold, faint }
 
 // This runs again after every key or timer, so change the state only inside a handler.
 pub fn show(edit app: App) {
+  // Ctrl-Z is passed on, because term_ui suspends the program only if the view doesn't take it.
+  ui.intercept_keys(event => {
+    if event is :key(:char('z'), :ctrl) { app.pause() }
+    false
+  })
+
   ui.with_size((columns, rows) => {
     // The last row is for the help.
     if columns < board.columns or rows <= board.rows {
