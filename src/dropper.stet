@@ -47,9 +47,10 @@ fn position_after_catches(line: Line, in_air: [Word]) -> Position {
 // Words of the right kind that have the wrong beat or don't rhyme. A dead end is left out, because
 // the player can seldom see one coming.
 fn near_misses(line: Line) -> List<Word> {
-  line.puzzle.words.filter(
-    word => line.puzzle.judge(line.position, word) is :refused(:off_beat | :too_long | :no_rhyme)
-  )
+  line.puzzle.words.filter(word => {
+    line.position.phrase.after(word.kind) is not none
+      and line.puzzle.judge(line.position, word) is :refused(:off_beat | :too_long | :no_rhyme)
+  })
 }
 
 // Each kind of word is as likely as another, or "the" would be lost among the nouns.

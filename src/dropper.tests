@@ -15,3 +15,10 @@ test "the five linking verbs get two shares between them, as each other kind of 
 
   expect 350 <= linking <= 450
 }
+
+test "a near miss is the right kind of word" {
+  spellings = near_misses(empty_line()).map(word => word.spelling())
+
+  // Both are off the beat, but only an adjective can begin a line.
+  expect spellings.has("purple") and not spellings.has("tickled")
+}

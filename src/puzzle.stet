@@ -7,12 +7,12 @@ pub data Goal { pattern: Stresses, rhyme: Rhyme }
 // All that matters about the words so far: how many beats they fill, and what may follow them.
 pub data Position { beat: Size = 0, phrase: Phrase = Phrase {} }
 
-// Why a word can't come next.
+// Why a word can't come next. If several apply, it's the first of them.
 pub type Refusal =
-  | grammar
   | too_long
   | off_beat
-  | no_rhyme             // It fills the last beat, and doesn't rhyme.
+  | no_rhyme  // It fills the last beat, and doesn't rhyme.
+  | grammar
   | unfinished_sentence  // It fills the last beat, and needs another word after it.
   | dead_end             // It fits, but no words could finish the line after it.
 
@@ -23,14 +23,13 @@ pub fn Goal.step(self, from: Position, word: Word) -> Verdict {
   claim never panics
   claim if result is :fits(to) { from.beat < to.beat <= @pattern.size }
 
-  phrase = from.phrase.after(word.kind) else return :refused(:grammar)
   if word.stresses.size > @pattern.size - from.beat { return :refused(:too_long) }
   beat = from.beat + word.stresses.size
   if @pattern[from.beat..beat] != word.stresses { return :refused(:off_beat) }
-  if beat == @pattern.size {
-    if word.rhyme != @rhyme { return :refused(:no_rhyme) }
-    if not phrase.is_sentence() { return :refused(:unfinished_sentence) }
-  }
+  is_last = beat == @pattern.size
+  if is_last and word.rhyme != @rhyme { return :refused(:no_rhyme) }
+  phrase = from.phrase.after(word.kind) else return :refused(:grammar)
+  if is_last and not phrase.is_sentence() { return :refused(:unfinished_sentence) }
 
   :fits(Position { beat, phrase })
 }

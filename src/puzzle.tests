@@ -44,6 +44,13 @@ test "each reason to refuse a word" {
   expect refusal([the]) == :dead_end
 }
 
+test "the beat and the rhyme are judged before the grammar" {
+  expect refusal([she, tickled, the, devoured]) == :too_long
+  expect refusal([she, remote]) == :off_beat
+  expect refusal([she, tickled, the, she]) == :off_beat  // It doesn't rhyme either.
+  expect refusal([she, tickled, the, hugged]) == :no_rhyme
+}
+
 test "with no words, or none that rhymes, nothing helps" {
   goal = small_puzzle().goal
   expect Puzzle(goal, []).helpful_words(Position {}).is_empty()

@@ -79,18 +79,21 @@ pub fn report(event: Event, line: Line) -> Run {
   match event {
     :kept(word) => say("{word.shown} +{word.points()}", good)
     :tossed(word) => say("Out goes {word.shown}.")
-    :bounced(word, reason) => say("\"{word.shown}\" {explain(reason, word, line)}", bad)
+    :bounced(word, reason) => say(explain(reason, word, line), bad)
   }
 }
 
 fn explain(reason: Refusal, word: Word, line: Line) -> Text {
+  quoted = "\"{word.shown}\""
   match reason {
-    :grammar => "breaks the grammar."
-    :too_long => "is too long for what's left."
-    :off_beat =>
-      "goes {chant(word.stresses)}, not {chant(empty_beats(line).first_items(word.stresses.size))}."
-    :no_rhyme => "would end the line without a rhyme."
-    :unfinished_sentence => "rhymes, but leaves the sentence hanging."
-    :dead_end => "leaves no room for the rhyme."
+    :too_long => "{quoted} is too long for what's left."
+    :off_beat => {
+      wanted = empty_beats(line).first_items(word.stresses.size)
+      "{quoted} goes {chant(word.stresses)}, not {chant(wanted)}."
+    }
+    :no_rhyme => "{quoted} would end the line without a rhyme."
+    :grammar => "The game can't use {quoted} there."
+    :unfinished_sentence => "{quoted} rhymes, but leaves the sentence hanging."
+    :dead_end => "{quoted} leaves no room for the rhyme."
   }
 }

@@ -17,11 +17,13 @@ fn news(spellings: Str) -> Text {
 
 test news {
   "and galloped"                    => "GALloped +64"
-  "he goat"                         => `"GOAT" breaks the grammar.`
+  "he goat"                         => `The game can't use "GOAT" there.`
   "he escaped"                      => `"esCAPED" goes da DUM, not DUM da.`
   "and galloped away with a walrus" => `"WALrus" is too long for what's left.`
   "and galloped away with a goat"   => `"GOAT" would end the line without a rhyme.`
   "and galloped away with maroon"   => `"maROON" rhymes, but leaves the sentence hanging.`
+  "he tickled a spaghetti"          => `"spaGHETti" goes da DUM da, not DUM da da.`
+  "he tickled a goat with a peas"   => `"PEAS" would end the line without a rhyme.`
   "he tickled a goat and he"        => `"he" leaves no room for the rhyme.`
 }
 
