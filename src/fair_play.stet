@@ -1,12 +1,12 @@
 // A proof that every round can be won. It plays the real round as a careful player would, by
 // steering and waiting. The game never runs this code.
-import ./round { Round, is_helpful }
+import ./round { Round, is_helpful, is_unharmed }
 import ./sky { Direction, rows }
 
-// Wherever play has got to, steering is enough to win from there, with no heart lost.
+// Wherever play has got to, steering is enough to win from there, with no heart or license lost.
 pub fn win(edit round: Round) {
   require round.outcome() is :playing
-  claim round.outcome() is :won and round.hearts == old round.hearts
+  claim round.outcome() is :won and is_unharmed(old round, round)
   claim never panics
   claim terminates
 
@@ -22,10 +22,10 @@ pub fn win(edit round: Round) {
 fn catch_next_word(edit round: Round) {
   require round.outcome() is :playing
   claim round.line.position.beat > old round.line.position.beat
-  claim round.hearts == old round.hearts and identical(round.line.puzzle, old round.line.puzzle)
+  claim is_unharmed(old round, round) and identical(round.line.puzzle, old round.line.puzzle)
 
   for waited in 0..rows {
-    invariant identical(round.line, old round.line) and round.hearts == old round.hearts
+    invariant identical(round.line, old round.line) and is_unharmed(old round, round)
     invariant any row in waited..rows { is_helpful(round.line, round.sky.drops[row]) }
 
     is_wanted = round.sky.drops[rows - 1] is some(drop) and round.line.welcomes(drop.word)
@@ -39,7 +39,7 @@ fn catch_next_word(edit round: Round) {
 fn meet_lowest_word(edit round: Round, is_wanted: Bool) {
   claim if round.sky.drops[rows - 1] is some(drop) { round.basket.is_under(drop) == is_wanted }
   claim identical(round.line, old round.line)
-  claim round.sky == old round.sky and round.hearts == old round.hearts
+  claim round.sky == old round.sky and is_unharmed(old round, round)
 
   drop = round.sky.drops[rows - 1] else return
   for direction in Direction.all {

@@ -27,7 +27,9 @@ spec fn is_for(round: Round, poem: Poem) -> Bool {
   if poem.puzzle() returns puzzle { identical(round.line.puzzle, puzzle) }
 }
 
-spec fn is_fresh(round: Round) -> Bool { round.line.words.is_empty() and round.hearts == 3 }
+spec fn is_fresh(round: Round) -> Bool {
+  round.line.words.is_empty() and round.hearts == 3 and round.licenses == 2
+}
 
 pub fn Game.new(seed: u64) -> Game {
   claim is_fresh(result.round) and result.level == 0 and result.score() == 0

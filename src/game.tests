@@ -28,6 +28,19 @@ test "a lost line scores nothing, and the next game starts from scratch" {
   expect game.level == 0 and game.score() == 0
 }
 
+test "each poem begins with three hearts and two licenses, and those left over score nothing" {
+  var game = Game(1)
+  (hearts, licenses) = each((3, 2), (3, 1), (2, 0))
+  while (game.round.hearts, game.round.licenses) != (hearts, licenses) {
+    play_row(edit game.round, :catch_excusable)
+  }
+
+  finish_round(edit game, :catch_helpful)
+  points = game.round.line.points()
+  game.advance()
+  expect game.round.hearts == 3 and game.round.licenses == 2 and game.score() == points
+}
+
 test "a poem can't be skipped" {
   var game = Game(3)
   first = game.poem

@@ -5,7 +5,7 @@ import ./round { Round }
 import ./sky { Basket, Direction, rows }
 import ./words { Word }
 
-pub type Aim = catch_helpful | catch_harmful | dodge
+pub type Aim = catch_helpful | catch_harmful | catch_excusable | dodge
 
 pub fn referee_of(line: Line) -> Referee {
   goal = line.puzzle.goal
@@ -15,12 +15,18 @@ pub fn referee_of(line: Line) -> Referee {
 // This asks the referee, and not the game.
 pub fn is_helpful(line: Line, word: Word) -> Bool { referee_of(line).welcomes(line.words, word) }
 
+// Whether a license could pay for the word, by the referee too.
+pub fn is_excusable(line: Line, word: Word) -> Bool {
+  referee_of(line).hears_no_fault(line.words + [word]) and not is_helpful(line, word)
+}
+
 // The steps that catch or dodge the word that's about to land.
 pub fn moves(round: Round, aim: Aim) -> List<Direction> {
   drop = round.sky.drops[rows - 1] else return []
   wants = match aim {
     :catch_helpful => is_helpful(round.line, drop.word)
     :catch_harmful => not is_helpful(round.line, drop.word)
+    :catch_excusable => is_excusable(round.line, drop.word)
     :dodge => false
   }
 

@@ -1,24 +1,29 @@
-// The play for one poem: words fall, and each one that's caught joins the line or costs a heart.
+// The play for one poem: words fall, and each one that's caught joins the line, or else costs a
+// heart or a poetic license.
 import random { Rng }
 import ./dropper
 import ./line { Line }
 import ./puzzle { Refusal }
-import ./rules { can_be_completed }
+import ./rules { can_be_completed, keeps_the_verse }
 import ./sky { Basket, Direction, Drop, Sky }
 import ./words { Word }
 
 pub const max_hearts = 3
+pub const max_licenses = 2
 
 pub type Hearts = Int where 0 <= it <= max_hearts
+pub type Licenses = Int where 0 <= it <= max_licenses
 pub type Percent = Int where 0 <= it <= 100
 pub type Outcome = playing | won | lost
-pub type Event = kept(Word) | bounced(Word, Refusal) | tossed(Word)
+pub type Cost = heart | license
+pub type Event = kept(Word) | bounced(Word, Refusal, Cost) | tossed(Word)
 
 pub type Round {
   pub readonly line: Line,
   pub readonly sky: Sky,
   pub readonly basket: Basket,
   pub readonly hearts: Hearts,
+  pub readonly licenses: Licenses,
   // The latest thing that happened to the line.
   pub readonly event: Event?,
   // How likely a row is to get a word that the rules don't call for.
@@ -41,14 +46,35 @@ pub spec fn has_hope(line: Line, sky: Sky) -> Bool {
   any drop in sky.drops { is_helpful(line, drop) }
 }
 
+// The word that lands in the basket at the next tick.
+spec fn caught(round: Round) -> Word? {
+  drop = try round.sky.drops[sky.rows - 1]
+  if round.outcome() is :playing and round.basket.is_under(drop) { drop.word } else { none }
+}
+
+// No heart or license has been lost or gained.
+pub spec fn is_unharmed(before: Round, after: Round) -> Bool {
+  after.hearts == before.hearts and after.licenses == before.licenses
+}
+
 pub fn Round.new(take line: Line, crowding: Percent, seed: u64) -> Round {
-  claim identical(result.line, line) and result.hearts == 3 and result.crowding == crowding
+  claim identical(result.line, line) and result.crowding == crowding
+  claim result.hearts == 3 and result.licenses == 2
   claim every row in 1..sky.rows { result.sky.drops[row] is none }
   claim never panics
 
   var sky = Sky.new(), rng = random.new(seed)
   keep_hope_alive(line, edit sky, edit rng)
-  Round { line, sky, basket: Basket.new(), hearts: max_hearts, event: none, crowding, rng }
+  Round {
+    line,
+    sky,
+    basket: Basket.new(),
+    hearts: max_hearts,
+    licenses: max_licenses,
+    event: none,
+    crowding,
+    rng,
+  }
 }
 
 pub fn Round.outcome(self) -> Outcome {
@@ -68,17 +94,24 @@ pub fn Round.steer(edit self, direction: Direction) {
 
 // Moves the words down a row, deals with one that lands in the basket, and may drop another.
 pub fn Round.tick(edit self) {
-  // A catch costs a heart only if no words could have finished the line after it.
-  claim if (old self).outcome() is :playing
-      and (old @sky.drops)[sky.rows - 1] is some(drop)
-      and @basket.is_under(drop) {
-    if can_be_completed(@line.puzzle.goal, @line.puzzle.words, old @line.words + [drop.word]) {
-      @line.words == old @line.words + [drop.word] and @hearts == old @hearts
+  // A catch costs something only if no words could have finished the line after it. Then it stays
+  // out of the line, and costs either one heart or one license.
+  claim if caught(old self) is some(word) {
+    if can_be_completed(@line.puzzle.goal, @line.puzzle.words, old @line.words + [word]) {
+      @line.words == old @line.words + [word] and is_unharmed(old self, self)
+    } else if old @licenses > 0 and keeps_the_verse(@line.puzzle.goal, old @line.words + [word]) {
+      @line.words == old @line.words and @hearts == old @hearts and @licenses == old @licenses - 1
     } else {
-      @line.words == old @line.words and @hearts == old @hearts - 1
+      @line.words == old @line.words and @hearts == old @hearts - 1 and @licenses == old @licenses
     }
   } else {
-    @line.words == old @line.words and @hearts == old @hearts
+    @line.words == old @line.words and is_unharmed(old self, self)
+  }
+
+  // Nobody loses a heart over the grammar or a dead end while they have a license to spend.
+  claim if @hearts < old @hearts and @licenses > 0 {
+    caught(old self) is some(word)
+      and not keeps_the_verse(@line.puzzle.goal, old @line.words + [word])
   }
 
   // Every word comes down one row, in its own columns. A tick replaces none of them.
@@ -97,8 +130,13 @@ pub fn Round.tick(edit self) {
 
   if @sky.fall() is some(drop) and @basket.is_under(drop) {
     if @line.add(drop.word) is some(reason) {
-      @hearts -= 1
-      @event = :bounced(drop.word, reason)
+      cost = cost_of(reason, @licenses)
+      match cost {
+        :heart => @hearts -= 1
+        :license => @licenses -= 1
+      }
+
+      @event = :bounced(drop.word, reason, cost)
     } else {
       @event = :kept(drop.word)
     }
@@ -115,6 +153,13 @@ pub fn Round.tick(edit self) {
   keep_hope_alive(@line, edit @sky, edit @rng)
 }
 
+// A player can see the beat and the rhyme, but can't always tell what else the game will refuse.
+table cost_of(reason: Refusal, licenses: Licenses) -> Cost {
+  :too_long or :off_beat or :no_rhyme | _           => :heart
+  _                                   | 0           => :heart
+  :grammar or :unfinished_sentence or :dead_end | _ => :license
+}
+
 // Throws the last word out of the line, for a player who hopes for a better one.
 pub fn Round.toss(edit self) {
   // It takes back the last word and its points, and the words before it stay.
@@ -125,8 +170,9 @@ pub fn Round.toss(edit self) {
     @line.words == old @line.words and @sky == old @sky
   }
 
-  // It costs no heart, and neither ends the round nor brings it back.
-  claim @hearts == old @hearts and @outcome() == (old self).outcome()
+  // It neither costs nor returns a heart or a license, and neither ends the round nor brings it
+  // back.
+  claim is_unharmed(old self, self) and @outcome() == (old self).outcome()
 
   // It replaces only the word in the top row, and only if nothing in the air would help.
   claim @sky.drops[1..] == (old @sky.drops)[1..]

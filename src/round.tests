@@ -1,5 +1,6 @@
 import ./player { Aim, play_row, referee_of }
 import ./poems
+import ./wording
 
 fn start(number: Size, seed: u64, crowding: Percent = 50) -> Round {
   poem = poems.all[number % poems.all.size]
@@ -18,6 +19,7 @@ fn play_until(edit round: Round, aim: Aim, is_done: fn(Round) -> Bool) {
 test "a careful player finishes every poem, and loses no heart" {
   var round = start(each(0..poems.all.size), 7)
   play_until(edit round, :catch_helpful, now => now.outcome() is :won)
+  expect round.licenses == max_licenses
   expect round.hearts == max_hearts and referee_of(round.line).accepts(round.line.words)
 }
 
@@ -32,10 +34,12 @@ test "one press a row is enough to win under the most crowded sky, with no heart
   expect round.outcome() is :won and round.hearts == max_hearts
 }
 
-test "three bad catches lose the round, and then nothing moves" {
+test "bad catches lose the round, and then nothing moves" {
   var round = start(0, 1)
   play_until(edit round, :catch_harmful, now => now.outcome() is :lost)
-  expect round.hearts == 0 and round.line.words.is_empty() and round.event is some(:bounced(_, _))
+  expect round.hearts == 0
+    and round.line.words.is_empty()
+    and round.event is some(:bounced(_, _, :heart))
 
   before = round.sky.words()
   round.tick()
@@ -69,6 +73,83 @@ test "tossing a word costs no heart, and a finished line keeps its words" {
   play_until(edit round, :catch_helpful, now => now.outcome() is :won)
   round.toss()
   expect round.outcome() is :won
+}
+
+fn start_poem(opening: Str) -> Round {
+  start(poems.all.find_where(poem => poem.lines[0].starts_with(opening)) else panic("no poem"), 1)
+}
+
+// Lands each of these words in the basket, and returns what's said of the last.
+fn catch_words(edit round: Round, spellings: Str) -> Text {
+  for spelling in spellings.words() {
+    word = round.line.puzzle.words.first_where(each => each.spelling() == spelling)
+      else panic("no {spelling}")
+    round.sky = Sky.new()
+    round.sky.release(word, edit round.rng)
+    for _ in 1..sky.rows { _ = round.sky.fall() }
+    play_row(
+      edit round,
+      if player.is_helpful(round.line, word) { :catch_helpful } else { :catch_harmful },
+    )
+  }
+
+  wording.report(round.event else panic("nothing was caught"), round.line).text
+}
+
+test "a license pays for good English that the game can't use, and the word still bounces" {
+  var round = start_poem("A dentist")
+  _ = catch_words(edit round, "till a very old goat went")
+  before = copy round.line
+  expect catch_words(edit round, "insane") == `The game can't use "inSANE" there. A license paid.`
+  expect round.hearts == 3 and round.licenses == 1 and round.outcome() is :playing
+  expect round.line.words == before.words and round.line.points() == before.points()
+}
+
+test "a license pays for a dead end, a toss doesn't return it, and then hearts pay" {
+  var round = start_poem("A duchess")
+  expect catch_words(edit round, "a remarkably")
+    == `"reMARKably" leaves no room for the rhyme. A license paid.`
+  round.toss()
+  expect round.line.words.is_empty() and round.hearts == 3 and round.licenses == 1
+
+  expect catch_words(edit round, "she took sausages home")
+    == `The game can't use "HOME" there. A license paid.`
+  expect round.hearts == 3 and round.licenses == 0
+  expect catch_words(edit round, "off") == `The game can't use "OFF" there.`
+  expect round.hearts == 2 and round.licenses == 0 and round.line.words.size == 3
+}
+
+test "a license pays for a rhyme that leaves the sentence hanging" {
+  var round = start_poem("There was an old man")
+  expect catch_words(edit round, "and galloped away with maroon")
+    == `"maROON" leaves the sentence hanging. A license paid.`
+  expect round.hearts == 3 and round.licenses == 1
+}
+
+test "a word that's off the beat costs a heart, even if its grammar is wrong too" {
+  var round = start_poem("There was an old man")
+  expect catch_words(edit round, "he tickled a spaghetti")
+    == `"spaGHETti" goes da DUM da, not DUM da da.`
+  expect round.hearts == 2 and round.licenses == 2
+  _ = catch_words(edit round, "pickles")
+  expect round.hearts == 2 and round.licenses == 1
+}
+
+test "no license pays for a missing rhyme, so a round can be lost with both unused" {
+  var round = start_poem("There was an old man")
+  expect catch_words(edit round, "he tickled a goat with a peas")
+    == `"PEAS" would end the line without a rhyme.`
+  expect round.hearts == 2
+  _ = catch_words(edit round, "goat duck")
+  expect round.outcome() is :lost and round.licenses == 2
+}
+
+test "a license doesn't change what a line scores" {
+  var round = start_poem("A vicar")
+  _ = catch_words(edit round, "most ridiculous trousers seemed steak")
+  expect round.hearts == 3 and round.licenses == 1
+  _ = catch_words(edit round, "fake")
+  expect round.outcome() is :won and round.line.points() == 232
 }
 
 type Step = play(Aim) | toss | wait

@@ -18,6 +18,14 @@ pub spec fn is_last_line(goal: Goal, line: [Word]) -> Bool {
     and (parse(line) is some(phrase) and phrase.is_sentence())
 }
 
+// The words fit the beat as far as they go, and if they fill the last beat, they rhyme.
+pub spec fn keeps_the_verse(goal: Goal, line: [Word]) -> Bool {
+  beats(line).size <= goal.pattern.size
+    and beats(line) == goal.pattern[..beats(line).size]
+    and (beats(line).size < goal.pattern.size
+      or (line.last() is some(last) and last.rhyme == goal.rhyme))
+}
+
 pub spec fn completes(goal: Goal, vocabulary: [Word], line: [Word], rest: [Word]) -> Bool {
   (every word in rest { vocabulary.has(word) }) and is_last_line(goal, line + rest)
 }

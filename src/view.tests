@@ -100,7 +100,7 @@ test "a loss says what went wrong, and leads to a new game" {
   var game = Table()
   _ = game.press("  ")
   screen = game.finish_round(:catch_harmful)
-  some(:bounced(word, _)) = game.app.game.round.event else panic("nothing bounced")
+  some(:bounced(word, _, _)) = game.app.game.round.event else panic("nothing bounced")
   expect screen.contains("You finished 0 limericks") and screen.contains("\"{word.shown}\"")
   expect screen.contains(game.app.game.possible_ending().written()) and game.app.unsaved.is_empty()
   expect game.press(" ").contains("♥ ♥ ♥")
@@ -183,14 +183,21 @@ test "a word is caught exactly when it's seen to touch the basket" (seed: u64, s
       expect before.lines()[8 + row].replace("│", "").trim() == (drop?.word.shown else "")
     }
 
-    var words = copy round.line.words, hearts = round.hearts
+    var words = copy round.line.words, hearts = round.hearts, licenses = round.licenses
     if filled_columns(before, 19).any(column => filled_columns(before, 20).has(column)) {
       word = round.sky.words()[0]
-      if player.is_helpful(round.line, word) { words.push(word) } else { hearts -= 1 }
+      if player.is_helpful(round.line, word) {
+        words.push(word)
+      } else if licenses > 0 and player.is_excusable(round.line, word) {
+        licenses -= 1
+      } else {
+        hearts -= 1
+      }
     }
 
     after = game.press("s")
     expect game.app.game.round.line.words == words and after.lines()[0].count("♥") == hearts
+    expect game.app.game.round.licenses == licenses
     if game.app.mode is :running {
       for row in 8..19 {
         expect filled_columns(after, row + 1) == filled_columns(before, row)

@@ -79,9 +79,15 @@ pub fn report(event: Event, line: Line) -> Run {
   match event {
     :kept(word) => say("{word.shown} +{word.points()}", good)
     :tossed(word) => say("Out goes {word.shown}.")
-    :bounced(word, reason) => say(explain(reason, word, line), bad)
+    :bounced(word, reason, :heart) => say(explain(reason, word, line), bad)
+    // The usual words for this reason wouldn't fit under the sky along with the license.
+    :bounced(word, :unfinished_sentence, :license) =>
+      excuse("\"{word.shown}\" leaves the sentence hanging.")
+    :bounced(word, reason, :license) => excuse(explain(reason, word, line))
   }
 }
+
+fn excuse(explanation: Str) -> Run { say("{explanation} A license paid.", bold) }
 
 fn explain(reason: Refusal, word: Word, line: Line) -> Text {
   quoted = "\"{word.shown}\""

@@ -2,13 +2,19 @@ import random
 import ./board
 import ./player
 import ./poems
+import ./sky
 
 // Catches these words in "There was an old man from the moon", and returns what's said of the last.
 fn news(spellings: Str) -> Text {
   var line = Line.start(poems.all[0].puzzle()) else panic("it can't be finished"), said = ""
   for spelling in spellings.words() {
     word = line.puzzle.words.first_where(each => each.spelling() == spelling) else panic("no word")
-    event: Event = if line.add(word) is some(reason) { :bounced(word, reason) } else { :kept(word) }
+    event: Event = if line.add(word) is some(reason) {
+      :bounced(word, reason, :heart)
+    } else {
+      :kept(word)
+    }
+
     said = report(event, line).text
   }
 
@@ -25,6 +31,25 @@ test news {
   "he tickled a spaghetti"          => `"spaGHETti" goes da DUM da, not DUM da da.`
   "he tickled a goat with a peas"   => `"PEAS" would end the line without a rhyme.`
   "he tickled a goat and he"        => `"he" leaves no room for the rhyme.`
+}
+
+test "for any word, a message fits under the sky, and is red unless it says that a license paid" {
+  line = Line.start(each(poems.all[..2]).puzzle()) else panic("it can't be finished")
+  for word in line.puzzle.words {
+    for reason in Refusal.all {
+      heart = report(:bounced(word, reason, :heart), line)
+      expect heart.style.color is :red and not heart.text.contains("license")
+
+      // It has a space on each side.
+      expect heart.text.size + 2 <= sky.columns
+    }
+
+    for reason in [Refusal.grammar, :unfinished_sentence, :dead_end] {
+      license = report(:bounced(word, reason, :license), line)
+      expect license.style.color is not :red and license.text.ends_with("A license paid.")
+      expect license.text.size + 2 <= sky.columns
+    }
+  }
 }
 
 test "only an adjective can end a line after seemed" {

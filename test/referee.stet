@@ -17,6 +17,13 @@ pub fn Referee.welcomes(self, line: [Word], word: Word) -> Bool {
   @can_finish(edit longer, edit tried)
 }
 
+// Whether the words fit the beat as far as they go, and rhyme if they fill the last beat.
+pub fn Referee.hears_no_fault(self, line: [Word]) -> Bool {
+  filled = beats(line)
+  filled == @pattern.first_items(filled.size)
+    and (filled != @pattern or line.last()?.rhyme == @rhyme)
+}
+
 // `tried` has the number of beats and the phrase of each beginning that has led nowhere.
 fn Referee.can_finish(self, edit line: List<Word>, edit tried: Set<(Int, Phrase)>) -> Bool {
   filled = beats(line)
