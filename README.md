@@ -10,14 +10,18 @@ fall, and you run a basket beneath them to catch the ones that finish it.
     and GALloped aWAY  da   da   DUM
 
 Capitals are strong syllables, and a word's color is its part of speech. A catch has to fit the
-grammar and the beat, and leave room for the rhyme. Any other catch bounces out and costs one of
-your three hearts. The game knows only simple sentences, so the row under the sky names the parts of
-speech that could come next. A word scores its length squared, but a long one is harder to get
-around. Each limerick that you finish brings a faster one, and goes into your collection.
+grammar and the beat, and leave room for the rhyme. Any other catch bounces out. If it's too long,
+off the beat or ends the line without the rhyme, it costs one of your three hearts. Otherwise it
+costs one of the poem's two poetic licenses, or a heart once they're gone.
+
+The game knows only simple sentences, so the row under the sky names the parts of speech that could
+come next. A word scores its length squared, but a long one is harder to get around. Each limerick
+that you finish brings a faster one, and goes into your collection.
 
 Some good English is refused, since no grammar knows all of it. This one leaves out:
 - a word's other uses, since each has one stored kind: "went insane", "flew a plane", "so big",
   "seemed like"
+- a thing after "seemed" or "looked" that doesn't begin with "a" or "an": "looked the part"
 - "away", "instead" and their like anywhere but straight after the verb: "took the goat home",
   "waddled serenely away"
 - a noun as a new subject straight after an object and "and": "tickled a goat and the walrus fled"

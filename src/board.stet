@@ -35,17 +35,17 @@ fn center(edit frame: Frame, row: Int, runs: [Run]) {
 }
 
 fn draw_title(edit frame: Frame) {
-  frame.put(22, 1, "CATCH", style_of(:verb))
-  frame.put(32, 2, "the", style_of(:article))
-  frame.put(40, 3, "LAST", style_of(:adjective))
-  frame.put(50, 4, "LINE", style_of(:noun))
-  frame.put(49, 5, `\____/`, bold)
+  frame.put(22, 0, "CATCH", style_of(:verb))
+  frame.put(32, 1, "the", style_of(:article))
+  frame.put(40, 2, "LAST", style_of(:adjective))
+  frame.put(50, 3, "LINE", style_of(:noun))
+  frame.put(49, 4, `\____/`, bold)
 
-  center(edit frame, 7, [
+  center(edit frame, 6, [
     say("Four lines of a limerick are written. Catch words to make the fifth."),
   ])
-  frame.put(20, 9, "da   DUM da    da DUM  da    da  DUM", faint)
-  frame.put_row(20, 10, [
+  frame.put(20, 8, "da   DUM da    da DUM  da    da  DUM", faint)
+  frame.put_row(20, 9, [
     say("and  ", style_of(:conjunction)),
     say("GALloped    ", style_of(:verb)),
     say("aWAY  ", style_of(:adverb)),
@@ -57,16 +57,18 @@ fn draw_title(edit frame: Frame) {
   for at, text in [
     "Capitals are strong beats, and small letters are weak ones.",
     "Each word has to fit the grammar and the beat, and leave room",
-    "for the rhyme. Dodge the rest, since each costs you a heart.",
+    "for the rhyme. Missing the beat or the rhyme costs a heart.",
+    "Each poem gives you two poetic licenses. Any other bad catch",
+    "costs one of those, or a heart once they're gone.",
     "Long words score more, but they're harder to get around.",
   ] {
-    frame.put(10, 12 + at, text, plain)
+    frame.put(10, 11 + at, text, plain)
   }
 
-  frame.put_row(10, 17, [say("← →        ", bold), say("run (or a and d)")])
-  frame.put_row(10, 18, [say("↓          ", bold), say("hurry the words down (or s)")])
-  frame.put_row(10, 19, [say("Backspace  ", bold), say("toss out your last word")])
-  center(edit frame, 21, [say("Press Space to begin.", good)])
+  frame.put_row(10, 18, [say("← →        ", bold), say("run (or a and d)")])
+  frame.put_row(10, 19, [say("↓          ", bold), say("hurry the words down (or s)")])
+  frame.put_row(10, 20, [say("Backspace  ", bold), say("toss out your last word")])
+  center(edit frame, 22, [say("Press Space to begin.", good)])
 }
 
 fn latest_news(round: Round) -> Run? { round.event.map(event => wording.report(event, round.line)) }
@@ -91,11 +93,12 @@ fn draw_play(edit frame: Frame, game: Game, news: Run?) {
 
 // Draws the score, the first four lines and the box around the sky, with the news on its floor.
 fn draw_setting(edit frame: Frame, game: Game, news: Run?) {
-  hearts = game.round.hearts
+  (hearts, licenses) = (game.round.hearts, game.round.licenses)
   frame.put(sky_left, 0, "Limerick {game.level + 1}", bold)
   center(edit frame, 0, [
     say(" ♥".repeat(hearts), bad),
     say(" ·".repeat(max_hearts - hearts), faint),
+    say("   Licenses {licenses}", if licenses > 0 { bold } else { faint }),
   ])
   score = "Score {game.score().with_commas()}"
   frame.put(sky_left + sky.columns - score.size, 0, score, bold)

@@ -106,6 +106,22 @@ test "a loss says what went wrong, and leads to a new game" {
   expect game.press(" ").contains("♥ ♥ ♥")
 }
 
+test "the title explains licenses, and they're shown by the hearts as they're spent" {
+  var game = Table()
+  expect game.press("").contains("two poetic licenses")
+  var screen = game.press("  ")
+  for count in [2, 1] {
+    expect screen.contains("♥ ♥ ♥   Licenses {count}")
+    while game.app.game.round.licenses == count { screen = game.play_row(:catch_excusable) }
+    floor = screen.lines()[21].trim()
+    expect floor.starts_with("╰") and floor.ends_with("╯") and floor.contains("A license paid.")
+  }
+
+  expect screen.contains("♥ ♥ ♥   Licenses 0")
+  expect game.finish_round(:catch_harmful).contains("· · ·   Licenses 0")
+  expect game.press(" ").contains("♥ ♥ ♥   Licenses 2")
+}
+
 test "a terminal that's too small pauses the game" {
   var game = Table()
   _ = game.press("  ")
@@ -197,7 +213,7 @@ test "a word is caught exactly when it's seen to touch the basket" (seed: u64, s
 
     after = game.press("s")
     expect game.app.game.round.line.words == words and after.lines()[0].count("♥") == hearts
-    expect game.app.game.round.licenses == licenses
+    expect after.lines()[0].contains("Licenses {licenses}")
     if game.app.mode is :running {
       for row in 8..19 {
         expect filled_columns(after, row + 1) == filled_columns(before, row)
