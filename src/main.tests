@@ -108,6 +108,16 @@ test "if the file is removed during a game, the next save puts back what it held
   })
 }
 
+test "a limerick that's reworded during a game comes back beside its new form" with scenarios {
+  at_home(() => {
+    write_file(file, `{"limericks":[{"lines":["Old","b","c","d","e"],"points":1}]}`)
+    game = start_game()
+    write_file(file, `{"limericks":[{"lines":["Reworded","b","c","d","e"],"points":1}]}`)
+    first_line = finish_limerick(game)
+    expect saved_first_lines() == ["Reworded", "Old", first_line]
+  })
+}
+
 test "a saved limerick stays as it is, even if the game wouldn't accept it now" with scenarios {
   old_one = collection.Limerick {
     lines: ["a", "b", "c", "d", "Most ridiculous trousers seemed steak!"],
