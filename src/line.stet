@@ -1,7 +1,7 @@
 // The last line of a limerick, as it's built word by word.
 import ./progress { stands_at }
 import ./puzzle { Position, Puzzle, Refusal, reaches_end }
-import ./rules { can_be_completed, is_last_line }
+import ./rules { can_be_completed, is_last_line, keeps_the_verse }
 import ./words { Word }
 
 pub type Line {
@@ -51,10 +51,13 @@ pub fn Line.welcomes(self, word: Word) -> Bool {
 pub fn Line.add(edit self, word: Word) -> Refusal? {
   proved require @puzzle.words.has(word)
   claim (result is none) == can_be_completed(@puzzle.goal, @puzzle.words, old @words + [word])
+  claim (result is some(:too_long | :off_beat | :no_rhyme))
+    == not keeps_the_verse(@puzzle.goal, old @words + [word])
   claim @words == if result is none { old @words + [word] } else { old @words }
   claim identical(@puzzle, old @puzzle)
 
   proof progress.look_ahead_is_exact(@puzzle.goal, @puzzle.words, @words, @position, word)
+  proof progress.verse_is_judged_exactly(@puzzle.goal, @words, @position, word)
   match @puzzle.judge(@position, word) {
     :fits(next) => {
       @words.push(word)
