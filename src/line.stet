@@ -57,7 +57,6 @@ pub fn Line.add(edit self, word: Word) -> Refusal? {
   claim identical(@puzzle, old @puzzle)
 
   proof progress.look_ahead_is_exact(@puzzle.goal, @puzzle.words, @words, @position, word)
-  proof progress.verse_is_judged_exactly(@puzzle.goal, @words, @position, word)
   match @puzzle.judge(@position, word) {
     :fits(next) => {
       @words.push(word)

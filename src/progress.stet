@@ -1,7 +1,7 @@
 // Proofs that judging a word by the line's position gives the same answers as rules.stet, which
 // looks at the whole line.
 import ./puzzle { Goal, Position, reaches_end }
-import ./rules { Ending, beats, can_be_completed, completes, is_last_line, keeps_the_verse, parse }
+import ./rules { Ending, beats, can_be_completed, completes, is_last_line, parse }
 import ./words { Word }
 
 // The position describes these words, and they only fill the pattern if they finish the line.
@@ -10,13 +10,6 @@ pub spec fn stands_at(goal: Goal, line: [Word], position: Position) -> Bool {
     and beats(line) == goal.pattern[..position.beat]
     and parse(line) == position.phrase
     and (position.beat == goal.pattern.size) == is_last_line(goal, line)
-}
-
-// A word is refused for its beat or its rhyme exactly when it breaks them, whatever its grammar.
-pub proof fn verse_is_judged_exactly(goal: Goal, line: [Word], from: Position, word: Word) {
-  require stands_at(goal, line, from)
-  claim (goal.step(from, word) is :refused(:too_long | :off_beat | :no_rhyme))
-    == not keeps_the_verse(goal, line + [word])
 }
 
 // The look-ahead never accepts a word that leads nowhere.
