@@ -55,9 +55,11 @@ Nothing proves that those tables are English.
 **The line**
 - You win a round exactly when your line is a finished line.
 - A word that lands in the basket joins the line if some words of the poem's vocabulary could then
-  finish it. Otherwise it costs one heart. A falling word that misses the basket costs nothing.
+  finish it, and costs nothing. Nor does a falling word that misses the basket.
+- Any other catch stays out of the line, and costs exactly one heart or one license. It's a license
+  if you have one, and the word fits the beat and, if it fills the last beat, rhymes.
 - Your line can always still be finished.
-- A toss takes back just the last word and its points. It costs no heart.
+- A toss takes back just the last word and its points. It leaves the hearts and licenses alone.
 - A line scores the sum of its words' lengths squared. A longer word scores more, and is wider.
 
 **The sky and the basket**
@@ -68,14 +70,14 @@ Nothing proves that those tables are English.
 - A word is caught exactly when one of its letters is over the basket. From anywhere, 15 presses of
   one key get the basket under any word, and 5 get it clear. No place is under two words that land
   on consecutive rows.
-- From any point in a round that isn't over, steering alone can win it with no heart lost
+- From any point in a round that isn't over, steering alone can win it with no heart or license lost
   (src/fair_play.stet). These proofs count presses and not time, so they don't say that you can
   press quickly enough.
 - A round's ticks and tosses never panic.
 
 **The game**
-- Each poem begins with an empty line and three hearts, and the line is judged by that poem's
-  puzzle.
+- Each poem begins with an empty line, three hearts and two licenses, and the line is judged by that
+  poem's puzzle.
 - Going on after a win keeps the score, and after a loss resets it.
 - A row's time is 0.8 s, less 0.05 s for each limerick, down to 0.3 s. The setting that crowds the
   sky rises with each of the first nine, and never falls during a game.
@@ -97,11 +99,13 @@ Nothing proves that those tables are English.
   rhymes with their spelling. Every word's kind is compared with a second list in src/usage.tests.
 - The poems. Each one's stored rhyme and hero are compared with its text, and its puzzle with a
   limerick's beat and the vocabulary.
-- The grammar's tables, by examples and against the same grammar written as rules.
+- The grammar's tables, by examples and against the same grammar written as rules. That includes
+  what can follow "seemed" and "looked".
 - That the pace can be kept up. A player who presses one key a row, which is one every 0.3 s at the
   fastest, wins each poem under the most crowded sky with no heart lost.
 - That the keys and the timer reach the game, that more words fall as the sky's setting rises, the
   order of the poems, and the total score.
+- Which reason is given for a refused catch, and that its message fits under the sky.
 - That Ctrl-Z pauses, from every screen and from a real shell.
 - All that's drawn, including the text of a finished line. One test reads from the screen which
   words should be caught.
