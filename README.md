@@ -48,9 +48,9 @@ The collection is `collection.json` in `$XDG_DATA_HOME/lastline`, or else in
 `~/.local/share/lastline`.
 
 ## What's proved
-Here a *finished line* is one whose stored stresses fill the pattern exactly, whose last word has the
-poem's stored rhyme, and which is a sentence by the tables in src/grammar.stet (see src/rules.stet).
-Nothing proves that those tables are English.
+Here a *finished line* is one whose stored stresses fill the pattern exactly, whose last word has
+the poem's stored rhyme, and which is a sentence by the tables in src/grammar.stet (see
+src/rules.stet). Nothing proves that those tables are English.
 
 **The line**
 - You win a round exactly when your line is a finished line.
@@ -113,8 +113,8 @@ Nothing proves that those tables are English.
   disk, signals, a damaged or missing file and two games at once, and beside 50,000 limericks.
 
 The test players choose their words by test/referee.stet, a plain search that doesn't use the game's
-look-ahead. Nothing checks that the poems' four lines scan. The lists of stresses and kinds were only
-read through, and not compared with a dictionary.
+look-ahead. Nothing checks that the poems' four lines scan. The lists of stresses and kinds were
+only read through, and not compared with a dictionary.
 
 ## Adding to it
 Words are in src/vocabulary.stet, and poems are in src/poems.stet. List a new word in

@@ -154,10 +154,11 @@ pub fn Round.tick(edit self) {
 }
 
 // A player can see the beat and the rhyme, but can't always tell what else the game will refuse.
-table cost_of(reason: Refusal, licenses: Licenses) -> Cost {
-  :too_long or :off_beat or :no_rhyme | _           => :heart
-  _                                   | 0           => :heart
-  :grammar or :unfinished_sentence or :dead_end | _ => :license
+fn cost_of(reason: Refusal, licenses: Licenses) -> Cost {
+  match reason {
+    :too_long | :off_beat | :no_rhyme => :heart
+    :grammar | :unfinished_sentence | :dead_end => if licenses > 0 { :license } else { :heart }
+  }
 }
 
 // Throws the last word out of the line, for a player who hopes for a better one.
