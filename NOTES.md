@@ -1,9 +1,9 @@
 # Notes
 
 ## Open questions about the spec
-- **Should "seemed a pig and the prune" be refused?** What somebody "seemed" must begin with "a" or
-  "an". This does, so it's accepted, as "seemed a bucket of jam" is. The alternative is to ask the
-  same of each thing that "and" adds.
+- **Should "llama's" or "she'd" earn a star in a line that's reworded by hand?** Stars go by whole
+  words, so they don't. An apostrophe inside a word leaves it one word, and any other punctuation
+  separates words, so "llama-like" does earn one.
 
 ## Rules that must always hold
 1. My line is accepted only if its stored stresses fill the pattern exactly, its last word rhymes,
@@ -13,11 +13,14 @@
 3. While I have a license, I lose no heart for a catch that fits the beat and, if it fills the last
    beat, rhymes.
 4. A license never lets a word into my line, and my line can always still be finished.
-5. While I'm playing, a word that leads to a finished line is always in the air, and
-   it comes down.
+5. While I'm playing, a word that leads to a finished line, and keeps my stars within reach, is
+   always in the air, and it comes down. So steering alone can earn them with no heart or license
+   lost.
 6. I can reach any word, and I can dodge any word.
 7. A longer word always scores more, and is wider.
 8. A limerick that I finish goes into my collection, and nothing that's there is ever lost.
+9. The stars that I'm shown as within reach are exactly the most that my line could still earn.
+10. Stars never change which lines are accepted, or what a catch costs.
 
 ## Other rules
 - A word is caught if any of its letters touches the basket.
@@ -31,19 +34,36 @@
 - A word that the grammar refuses gets `The game can't use "inSANE" there.` When a license pays for
   a catch, the message says so, isn't red, and still fits under the sky.
 - Tossing a word takes back its points. It costs no heart, and neither costs nor returns a license.
-  If nothing in the air would then help, a word that does is put in the top row, in place of any
-  that's there.
+  If nothing in the air would then keep my stars within reach, a word that does is put in the top
+  row, in place of any that's there.
 - Each poem begins with three hearts and two licenses. Licenses don't carry over or score. Losing
   the hearts ends the game, and that line scores nothing.
 - The grammar isn't to be widened, though it refuses some good English.
 - The thing that somebody "seemed" or "looked" must begin with "a" or "an". An adjective alone will
   do, as will "looked under" and "looked away". "Became", "turned" and "felt" take any thing.
+  What "and" adds needn't have an "a", so "seemed a pig and the prune" is accepted.
+- Each poem has at least eight story words, which are nouns, verbs and adjectives, and three or more
+  are from its four lines. Each can stand in some three-star line. A word that came with the stories
+  falls only where it's a story word. An older one is at most one poem's, and is plain elsewhere.
+- A finished line earns a star, another if "he" or "she" is its first or second word, and another if
+  it has any story word. Each after the first adds 100 to the game's score once the line is
+  finished, and nothing to the line's own points.
+- A word that puts a star out of reach is a good catch, and its message says what it did. After a
+  loss, the ending that's shown has as many stars as were within reach.
+- At the first poem's pace, a player who takes every word that fits gets three stars in a third to
+  two thirds of their lines. At most a tenth of those lines have "most" or "quite", and at most a
+  fifth "seemed", "looked", "turned", "felt" or "became". A player who holds out for three stars
+  needs a median of 40 rows at most. There are about as many hazards as before there were stars.
 - Words take 0.8 s to fall a row at first. Each limerick takes 0.05 s off that, down to 0.3 s.
   Each of the first nine also makes the sky more crowded, and then it stays that way.
 - All the poems come up, in a random order, before any is repeated.
 - Opening the collection, or making the terminal too small, pauses the game. Ctrl-Z suspends the
   program, and a game that was running comes back paused. Any other screen comes back as it was.
 - The collection holds the same limerick only once. A game in progress isn't saved.
+- A limerick's stars aren't saved. They go by its text, in whole words and ignoring capitals and
+  punctuation, in all five lines. One whose first four lines match no poem has none.
+- My best ending for a poem has the most stars, then the most points, and then is the oldest.
+- A collection of 100,000 limericks causes no wait over stars or best endings that I'd notice.
 - A limerick that's deleted or reworded by hand during a game comes back at the next save, since a
   spare copy is better than a lost one.
 - If a save fails, the game says so, and tries again at the next limerick and on leaving. What still
