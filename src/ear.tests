@@ -32,26 +32,35 @@ pub fn rhyme_of(word: Str) -> Rhyme? {
 const sayings = """
   da: a and at ate big but fell felt for found from got had in like looked met most of old on poor
   da: quite ran sang seemed small so the then till took turned wee went wet with
-  DUM da: backward badger bagpipes belly bishop bonnet borrowed bucket buttered cabbage cuddled
-  DUM da: custard deli doodle dumplings eyebrows feudal flattened fluffy frightened galloped giggled
-  DUM da: glumly gravy grumpy hairy hiccuped into jelly juggled knitted nibbled noodle over painted
-  DUM da: penguin pickles polished poodle proudly pudding purple rather sideways sleepy slippers
-  DUM da: slithered smelly softly soggy spotted sticky strudel teapot telly tickled tiny tiptoed
-  DUM da: trousers trumpet tumbled turnip under very waddled walrus welly whiskers whistled wildly
-  DUM da: wobbly yodeled
+  DUM da: armor artist backflip backward badger bagpipes baker belly bishop bonnet borrowed bubbles
+  DUM da: bubbly bucket buttered cabbage cackled camel carrots cauldron charming countess crater
+  DUM da: crayons crumpets crumpled crusty cuddled custard daring deli dentist dentures diver doodle
+  DUM da: dragon drawbridge duchess dumplings eager earplugs easel emptied eyebrows feathers feudal
+  DUM da: flattened fluffy frightened galloped gargled giggled glumly goggles gravy grumpy hairy
+  DUM da: helmet hiccuped hurried icing inky into jelly juggled keeper kitten kneaded knitted
+  DUM da: knotted lady lathered lectured lifeguard llama mayor muddy mumbled neighbors nibbled
+  DUM da: noodle over paddle painted palace parrot penguin pickles pillow pirate polished poodle
+  DUM da: practiced proudly pudding purple rabbit rather rusty seasick sideways sizzled skidded
+  DUM da: sleepy slippers slithered smelly softly soggy spotted steeple sticky stranded strudel
+  DUM da: sunburned swatted tadpoles tangled teapot telly tickled tiny tiptoed toasted tooted
+  DUM da: toothless traveled treasure trousers trumpet tumbled turnip under vanished very vicar
+  DUM da: voters waddled walrus welly whiskers whistled wildly wizard wobbly wriggled yodeled
   da DUM: about absurd admired affair afloat ahead alarmed annoyed around away baboon balloon bamboo
-  da DUM: bassoon became behind beside bizarre canoe champagne collapsed confused cravat cuisine
-  da DUM: debris despair devoured disdain eclair eloped embraced escaped fondue gazelle giraffe
-  da DUM: goatee immense immune insane instead kazoo lagoon machine maroon marquee mistake mustache
-  da DUM: opaque outside polite puree raccoon ravine refrain remote sardine serene settee settees
-  da DUM: shampoo tattoo trapeze trombone tureen typhoon until urbane withdrew without
-  DUM da da: bicycle broccoli chocolate crocodile elegant elephant furious gracefully hypnotized
-  DUM da da: marmalade marvelous merrily musical noisily octopus pelican pitiful porcupine
-  DUM da da: pulverized sausages sheepishly slippery solemnly terribly underpants utterly visited
-  da DUM da: adopted bamboozled banana bewildered caboodle cavorted confetti discovered discreetly
-  da DUM da: enormous erupted exploded extremely flamingo galoshes gigantic gorilla indignant
-  da DUM da: insulted invented majestic meandered pajamas piano politely potatoes salami saluted
-  da DUM da: serenely skedaddled spaghetti suspicious umbrella volcano
+  da DUM: bassoon became behind beside bizarre canoe champagne collapsed complained confused cravat
+  da DUM: cuisine debris despair devoured disdain eclair eloped embraced escaped fondue gazelle
+  da DUM: giraffe goatee immense immune insane instead kazoo lagoon machine maroon marquee meowed
+  da DUM: mirage mistake mustache opaque outside polite puree pursued raccoon ravine refrain remote
+  da DUM: sardine serene settee settees shampoo tattoo trapeze trombone tureen typhoon until urbane
+  da DUM: withdrew without
+  DUM da da: bicycle broccoli chocolate crocodile elegant elephant furious gracefully handkerchief
+  DUM da da: hypnotized magical marmalade marvelous merrily musical noisily octopus parasol pelican
+  DUM da da: pitiful porcupine pulverized sausages secondhand sheepishly shoelaces slippery solemnly
+  DUM da da: sorrowful talkative tentacles terribly thunderous underpants utterly visited
+  da DUM da: adopted allergic bamboozled banana bewildered caboodle cavorted confetti demolished
+  da DUM da: discovered discreetly elected enormous erupted evicted exploded extremely flamingo
+  da DUM da: galoshes gigantic gorilla indignant insulted invented inventive invited majestic
+  da DUM da: meandered pajamas piano politely potatoes salami saluted serenely skedaddled spaghetti
+  da DUM da: suspicious umbrella volcano
   da da DUM: afternoon camembert chimpanzee chimpanzees clarinet cockatoo debonair disappeared
   da da DUM: dungarees gasoline impolite kangaroo lemonade macaroon millionaire overcooked overdue
   da da DUM: overfed overhead overturned referee submarine tambourine tangerine trampoline underfed

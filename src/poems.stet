@@ -17,7 +17,14 @@ pub table Meter  | beats: Str {
   long_trailing  | "da-da-DUM-da-da-DUM-da-da-DUM-da"
 }
 
-pub data Poem { hero: Hero, meter: Meter, rhyme: Rhyme, lines: [Text; 4] }
+pub data Poem {
+  hero: Hero,
+  meter: Meter,
+  rhyme: Rhyme,
+  lines: [Text; 4],
+  // The spellings of the words that belong to its scene, with spaces between them.
+  story: Text,
+}
 
 pub fn Poem.puzzle(self) -> Puzzle {
   Puzzle(Goal { pattern: stresses_of(@meter.beats), rhyme: @rhyme }, @words())
@@ -35,7 +42,10 @@ const punctuation = ascii_set(".,!\"")
 // The words that fall for this poem. The rhymes that it has already used are left out.
 pub fn Poem.words(self) -> List<Word> {
   used = @rhyme_words().map(word => word.lower_ascii())
-  var found = vocabulary.all.filter(word => not used.has(word.spelling()))
+  story = @story.words().list()
+  var found = vocabulary.common.filter(word => not used.has(word.spelling()))
+    + vocabulary.reserved.filter(word => story.has(word.spelling()))
+  for edit word in found { word.is_story = story.has(word.spelling()) }
   found.push(Word(@hero.pronoun, :pronoun))
   found.push(Word(@hero.possessive, :definite))
   found
@@ -52,6 +62,7 @@ pub const all: List<Poem> = [
       "When the neighbors complained,",
       "He looked terribly pained,",
     ],
+    story: "practiced neighbors complained pained crater tooted earplugs musical tune",
   },
   Poem {
     hero: :woman,
@@ -63,6 +74,7 @@ pub const all: List<Poem> = [
       "She sat there a week",
       "With some sand on her cheek,",
     ],
+    story: "duchess stranded sand cheek camel sizzled sunburned parasol mirage",
   },
   Poem {
     hero: :man,
@@ -74,6 +86,7 @@ pub const all: List<Poem> = [
       "It sang bass in the choir",
       "And refused to retire,",
     ],
+    story: "bishop frog choir croaked hymn hoarse preached tadpoles gargled",
   },
   Poem {
     hero: :woman,
@@ -85,6 +98,7 @@ pub const all: List<Poem> = [
       "As the crowd gave a cheer,",
       "She slid by on her ear,",
     ],
+    story: "mayor backflip crowd cheer voters drawbridge skidded muddy elected",
   },
   Poem {
     hero: :woman,
@@ -96,6 +110,7 @@ pub const all: List<Poem> = [
       "It poured with one arm",
       "And had buckets of charm,",
     ],
+    story: "lady invited squid teapot tentacles inky crumpets charming sipped",
   },
   Poem {
     hero: :man,
@@ -107,6 +122,7 @@ pub const all: List<Poem> = [
       "He clanked through the gate",
       "At a worrying rate,",
     ],
+    story: "knight squeak pursued clanked gate helmet armor rusty swatted",
   },
   Poem {
     hero: :man,
@@ -118,6 +134,7 @@ pub const all: List<Poem> = [
       "He mumbled a spell,",
       "But it didn't go well,",
     ],
+    story: "wizard rabbit mumbled spell wand carrots magical vanished crumpled",
   },
   Poem {
     hero: :woman,
@@ -129,6 +146,7 @@ pub const all: List<Poem> = [
       "When it lectured till four,",
       "She could stand it no more,",
     ],
+    story: "countess talked eager lectured whiskers kitten meowed talkative cream",
   },
   Poem {
     hero: :man,
@@ -140,6 +158,7 @@ pub const all: List<Poem> = [
       "He woke with a cough,",
       "Shook the feathers all off,",
     ],
+    story: "baker kneaded pillow cough feathers dough crusty snored pajamas",
   },
   Poem {
     hero: :woman,
@@ -151,6 +170,7 @@ pub const all: List<Poem> = [
       "She slipped on the soap,",
       "Shot away down a slope,",
     ],
+    story: "keeper llama soap slope bubbles bubbly slipped lathered",
   },
   Poem {
     hero: :man,
@@ -162,6 +182,7 @@ pub const all: List<Poem> = [
       "It leaked at the toe,",
       "So he hurried below,",
     ],
+    story: "pirate sail secondhand leaked hurried parrot shoelaces seasick treasure",
   },
   Poem {
     hero: :man,
@@ -173,6 +194,7 @@ pub const all: List<Poem> = [
       "He whistled all day",
       "In a sorrowful way,",
     ],
+    story: "dentist traveled teeth whistled sorrowful dentures gums toothless flossed",
   },
   Poem {
     hero: :woman,
@@ -184,6 +206,7 @@ pub const all: List<Poem> = [
       "It went off with a bang,",
       "All the palace bells rang,",
     ],
+    story: "inventive marmalade bang palace bells crown throne sticky exploded",
   },
   Poem {
     hero: :man,
@@ -195,6 +218,7 @@ pub const all: List<Poem> = [
       "He toasted the town",
       "Till the steeple turned brown,",
     ],
+    story: "dragon allergic thunderous toasted town steeple scorched sparks handkerchief",
   },
   Poem {
     hero: :woman,
@@ -206,6 +230,7 @@ pub const all: List<Poem> = [
       "She charged them some rent,",
       "Which was very soon spent,",
     ],
+    story: "witch owls charged rent broom cauldron tangled cackled evicted",
   },
   Poem {
     hero: :man,
@@ -217,6 +242,7 @@ pub const all: List<Poem> = [
       "When the ducks came to call,",
       "They demolished it all,",
     ],
+    story: "vicar rowed paddle ducks demolished crumbs icing prayed soggy",
   },
   Poem {
     hero: :woman,
@@ -228,6 +254,7 @@ pub const all: List<Poem> = [
       "She emptied the pool,",
       "But she played it quite cool,",
     ],
+    story: "daring diver smack emptied pool goggles lifeguard splash plunged",
   },
   Poem {
     hero: :man,
@@ -239,5 +266,6 @@ pub const all: List<Poem> = [
       "He wriggled about",
       "Till he found his way out,",
     ],
+    story: "artist stopped tied wriggled easel crayons knotted painted spaghetti",
   },
 ]

@@ -44,7 +44,7 @@ test "a poem's text says who its hero is, and never says otherwise" {
   }
 }
 
-test "a poem's puzzle has the whole vocabulary but its end words, and its hero's pronouns" {
+test "a poem's puzzle has the common words but its end words, its story's, and its hero's pronouns" {
   for poem in all {
     used = [end_word(poem.lines[0]), end_word(poem.lines[1])]
     pronouns = match poem.hero {
@@ -53,7 +53,10 @@ test "a poem's puzzle has the whole vocabulary but its end words, and its hero's
     }
 
     puzzle = poem.puzzle()
-    expect puzzle.words == vocabulary.all.filter(word => not used.has(word.spelling())) + pronouns
+    falling = vocabulary.all
+      .map(word => Word { ..word, is_story: poem.story.words().has(word.spelling()) })
+      .filter(word => word.is_story or vocabulary.common.has(word))
+    expect puzzle.words == falling.filter(word => not used.has(word.spelling())) + pronouns
     expect puzzle.goal.rhyme == poem.rhyme
   }
 }
@@ -83,4 +86,43 @@ test "every poem leaves several rhymes to choose from" {
 
 test "every poem can be finished, with a choice of first words" {
   for poem in all { expect poem.puzzle().helpful_words(Position {}).size >= 5 }
+}
+
+fn story_words(poem: Poem) -> List<Word> { poem.words().filter(word => word.is_story) }
+
+fn poem_about(opening: Str) -> Poem {
+  all.first_where(poem => poem.lines[0].starts_with(opening)) else panic("no poem")
+}
+
+test "a poem has eight nouns, verbs and adjectives of its own, with three from its four lines" {
+  poem = each(all)
+  story = story_words(poem)
+  expect story.map(word => word.spelling()).sorted() == spellings_in(poem.story).sorted()
+  expect story.size >= 8
+  expect Set.of(story.map(word => word.kind.part)) == Set.of([:noun, :verb, :adjective])
+  expect story.count(word => spellings_in(poem.lines.join(" ")).has(word.spelling())) >= 3
+}
+
+test "the keeper's story words" {
+  expect story_words(poem_about("A keeper")).map(word => word.shown).sorted()
+    == ["BUBbles", "BUBbly", "KEEPer", "LATHered", "LLAma", "SLIPPED", "SLOPE", "SOAP"]
+}
+
+test "a reserved word is in one story, and a common word is in one at most" {
+  told = all.flat_map(poem => spellings_in(poem.story))
+  expect Set.of(told).size == told.size
+  expect vocabulary.reserved.all(word => told.has(word.spelling()))
+}
+
+// Whether the word is a story word in this poem, or none if it doesn't fall there.
+fn is_story_in(opening: Str, shown: Str) -> Bool? {
+  poem_about(opening).words().first_where(word => word.shown == shown)?.is_story
+}
+
+test is_story_in {
+  "A keeper", "LLAma" => true
+  "A vicar", "LLAma"  => none
+  "A keeper", "GOAT"  => false
+  "A bishop", "FROG"  => true
+  "A keeper", "FROG"  => false
 }

@@ -14,56 +14,68 @@ fn words_used_as(kind: Kind) -> Str {
     :definite => "her his the"
     // "a very _ goat"
     :adjective => """
-      absurd alarmed apoplectic bald bare bewildered big bizarre blue clean confused damp dead
-      debonair elegant enormous fake fat feudal flat fluffy free furious gigantic green grumpy hairy
-      huge immense immune impolite indignant inflatable insane invisible magnificent majestic maroon
-      marvelous mean musical new old opaque overcooked overdue overfed pink pitiful plain plump
-      polite poor preposterous purple red remote ridiculous serene sleepy slippery small smelly
-      soggy spotted square sticky suspicious tiny unbelievable underfed unexpected urbane vain wee
-      wet wobbly
+      absurd alarmed allergic apoplectic bald bare bewildered big bizarre blue bubbly charming clean
+      confused crumpled crusty damp daring dead debonair eager elegant enormous fake fat feudal flat
+      fluffy free furious gigantic green grumpy hairy hoarse huge immense immune impolite indignant
+      inflatable inky insane inventive invisible knotted magical magnificent majestic maroon
+      marvelous mean muddy musical new old opaque overcooked overdue overfed pained pink pitiful
+      plain plump polite poor preposterous purple red remote ridiculous rusty seasick secondhand
+      serene sleepy slippery small smelly soggy sorrowful spotted square sticky stranded sunburned
+      suspicious talkative tangled thunderous tiny toothless unbelievable underfed unexpected urbane
+      vain wee wet wobbly
       """
     // "He found a _", but not "He found _"
     :singular => """
-      accordion affair afternoon armadillo baboon badger ballerina balloon banana barometer bassoon
-      bat bean bear bed bee belly bicycle bishop boat bonnet brain breeze bucket caboodle cane canoe
-      cat chain chair chimpanzee clarinet coat cockatoo crane cravat crocodile deli didgeridoo
-      doodle drain drake duck eclair elephant flake flamingo flea frog gazelle giraffe gnat gnu goat
-      goatee gorilla hare hat head hippopotamus hullabaloo kangaroo kazoo key knee labradoodle
-      lagoon lake librarian macaroon machine mare marquee mat millionaire mistake moat moon mustache
-      noodle note nun oat octopus owl pea pear pelican penguin piano pig plane poodle porcupine
-      prune queen raccoon rake rat ravine referee refrain rhinoceros sardine sea settee shed shoe
-      shrew sled snake sneeze sock spoon stoat submarine tambourine tangerine tattoo teapot telly
-      throat train trampoline trapeze tree trombone trumpet tune tureen turnip typhoon umbrella vat
-      violin volcano walrus welly wheeze wig yak zoo
+      accordion affair afternoon armadillo artist baboon backflip badger baker ballerina balloon
+      banana bang barometer bassoon bat bean bear bed bee belly bicycle bishop boat bonnet brain
+      breeze broom bucket caboodle camel cane canoe cat cauldron chain chair cheek cheer chimpanzee
+      choir clarinet coat cockatoo cough countess crane crater cravat crocodile crowd crown deli
+      dentist didgeridoo diver doodle dragon drain drake drawbridge duchess duck easel eclair
+      elephant flake flamingo flea frog gate gazelle giraffe gnat gnu goat goatee gorilla
+      handkerchief hare hat head helmet hippopotamus hullabaloo hymn kangaroo kazoo keeper key
+      kitten knee knight labradoodle lady lagoon lake librarian lifeguard llama macaroon machine
+      mare marquee mat mayor millionaire mirage mistake moat moon mustache noodle note nun oat
+      octopus owl paddle palace parasol parrot pea pear pelican penguin piano pig pillow pirate
+      plane poodle pool porcupine prune queen rabbit raccoon rake rat ravine referee refrain
+      rhinoceros sail sardine sea settee shed shoe shrew sled slope smack snake sneeze sock spell
+      splash spoon squeak squid steeple stoat submarine tambourine tangerine tattoo teapot telly
+      throat throne town train trampoline trapeze tree trombone trumpet tune tureen turnip typhoon
+      umbrella vat vicar violin volcano walrus wand welly wheeze wig witch wizard yak zoo
       """
     // "He found _", but not "He found a _"
     :plural => """
-      asparagus bagpipes bamboo beans bees broccoli camembert chimpanzees confetti debris despair
-      disdain dumplings dungarees eels eyebrows flair fleas galoshes gasoline glee glue goo keys
-      knees macaroni pajamas peas pickles potatoes rain ravioli sausages settees skis slippers socks
-      spaghetti trees trousers underpants vermicelli whiskers
+      armor asparagus bagpipes bamboo beans bees bells broccoli bubbles camembert carrots
+      chimpanzees confetti crayons cream crumbs crumpets debris dentures despair disdain ducks
+      dumplings dungarees earplugs eels eyebrows feathers flair fleas galoshes gasoline glee glue
+      goggles goo gums icing keys knees macaroni neighbors owls pajamas peas pickles potatoes rain
+      ravioli rent sand sausages settees shoelaces skis slippers socks spaghetti sparks tadpoles
+      teeth tentacles trees trousers underpants vermicelli voters whiskers
       """
     // Both "He found a _" and "He found _"
     :substance => """
-      bread brie cabbage cake champagne cheese chocolate cuisine custard fondue gorgonzola grain
-      gravy hair jam jelly lemonade marmalade pudding puree salami shampoo soup steak stew strudel
-      tapioca tea thread
+      bread brie cabbage cake champagne cheese chocolate cuisine custard dough fondue gorgonzola
+      grain gravy hair jam jelly lemonade marmalade pudding puree salami shampoo soap soup steak
+      stew strudel tapioca tea thread treasure
       """
     // "He _ a goat", but not just "He _"
     :transitive => """
-      admired adopted annoyed bamboozled borrowed bought buttered cuddled devoured discovered
-      embraced flattened found frightened got had hugged hypnotized insulted invented licked met
-      overturned polished pulverized serenaded squashed tickled took visited
+      admired adopted annoyed bamboozled borrowed bought buttered cuddled demolished devoured
+      discovered elected embraced emptied evicted flattened found frightened got had hugged
+      hypnotized insulted invented invited kneaded licked met overturned polished pulverized pursued
+      scorched serenaded squashed swatted tickled tied toasted took visited
       """
     // "He _", but not "He _ a goat"
     :intransitive => """
-      apologized burped cavorted collapsed danced disappeared eloped erupted escaped fell fled flew
-      galloped giggled hiccuped meandered pirouetted sat skedaddled slept slithered snored spat sped
-      tiptoed tumbled waddled waltzed went withdrew yodeled
+      apologized burped cackled cavorted clanked collapsed complained danced disappeared eloped
+      erupted escaped fell fled flew galloped giggled hiccuped hurried leaked meandered meowed
+      pirouetted plunged prayed sat sizzled skedaddled skidded slept slipped slithered snored spat
+      sped talked tiptoed traveled tumbled vanished waddled waltzed went withdrew wriggled yodeled
       """
     // Both "He _" and "He _ the spoon"
     :flexible => """
-      ate bounced exploded juggled knitted nibbled painted ran saluted sang sniffed whistled wrote
+      ate bounced charged croaked exploded flossed gargled juggled knitted lathered lectured mumbled
+      nibbled painted practiced preached ran rowed saluted sang sipped sniffed stopped tooted
+      whistled wrote
       """
     // "He _ old" and "He _ jelly", but not just "He _"
     :linking => "became"

@@ -7,7 +7,15 @@
 import ./grammar { Kind }
 import ./words { Rhyme, Word }
 
-pub const all: List<Word> = gather()
+// These fall in every poem.
+pub const common: List<Word> = gather()
+
+// Each of these falls only in a poem whose story word it is.
+pub const reserved: List<Word> = Kind.all.flat_map(
+  kind => reserved_for_stories(kind).words().map(syllables => Word(syllables, kind))
+)
+
+pub const all: List<Word> = common + reserved
 
 fn gather() -> List<Word> {
   var found = List<Word>()
@@ -173,4 +181,41 @@ table rhymed(rhyme: Rhyme, kind: Kind) -> Str {
   :noodle | :adjective    => "FEU-dal"
 
   _       | _             => ""
+}
+
+// None of these rhymes with a poem.
+fn reserved_for_stories(kind: Kind) -> Str {
+  match kind {
+    :adjective => """
+      PAINED HOARSE STRAND-ed SUN-burned MUD-dy INK-y CHARM-ing RUST-y CRUM-pled EA-ger CRUST-y
+      BUB-bly SEA-sick TOOTH-less TAN-gled DAR-ing KNOT-ted MAG-i-cal TALK-a-tive SEC-ond-hand
+      SOR-row-ful THUN-der-ous in-VEN-tive al-LER-gic
+      """
+    :singular => """
+      CHEEK CHOIR HYMN CROWD CHEER SQUID KNIGHT SQUEAK GATE SPELL WAND COUGH SLOPE SAIL BANG CROWN
+      THRONE TOWN WITCH BROOM SMACK POOL SPLASH CRA-ter DUCH-ess CAM-el MAY-or BACK-flip DRAW-bridge
+      LA-dy HEL-met WIZ-ard RAB-bit COUNT-ess KIT-ten BAK-er PIL-low KEEP-er LLA-ma PI-rate PAR-rot
+      DEN-tist PAL-ace DRAG-on STEE-ple CAUL-dron VIC-ar PAD-dle DIV-er LIFE-guard ART-ist EA-sel
+      mi-RAGE PAR-a-sol HAND-ker-chief
+      """
+    :plural => """
+      SAND CREAM TEETH GUMS BELLS SPARKS OWLS RENT DUCKS CRUMBS NEIGH-bors EAR-plugs TAD-poles
+      VOT-ers CRUM-pets AR-mor CAR-rots FEATH-ers BUB-bles DEN-tures IC-ing GOG-gles CRAY-ons
+      TEN-ta-cles SHOE-lac-es
+      """
+    :substance => "DOUGH SOAP TREAS-ure"
+    :transitive => """
+      SCORCHED TIED SWAT-ted KNEAD-ed TOAST-ed EMP-tied pur-SUED e-LECT-ed in-VIT-ed e-VICT-ed
+      de-MOL-ished
+      """
+    :intransitive => """
+      CLANKED TALKED SLIPPED LEAKED PRAYED PLUNGED SIZ-zled SKID-ded VAN-ished HUR-ried TRAV-eled
+      CACK-led WRIG-gled com-PLAINED me-OWED
+      """
+    :flexible => """
+      CROAKED PREACHED SIPPED FLOSSED CHARGED ROWED STOPPED PRAC-ticed TOOT-ed GAR-gled MUM-bled
+      LEC-tured LATH-ered
+      """
+    else => ""
+  }
 }

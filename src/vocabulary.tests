@@ -8,7 +8,7 @@ test "a word is stored once" {
 
 test "a syllable is all capitals or all small letters" {
   for kind in Kind.all {
-    lists = [unrhymed(kind)][..].map(list => Text(list))
+    lists = [unrhymed(kind), reserved_for_stories(kind)][..].map(list => Text(list))
       + Rhyme.all.map(rhyme => Text(rhymed(rhyme, kind)))
     for list in lists {
       for syllable in list.replace("-", " ").words() {
@@ -50,14 +50,19 @@ const irregular_verbs = """
   """
 
 const uncounted_nouns = """
-  asparagus bamboo broccoli camembert confetti despair disdain flair gasoline glee glue goo macaroni
-  rain ravioli spaghetti vermicelli
+  armor asparagus bamboo broccoli camembert confetti cream despair disdain flair gasoline glee glue
+  goo icing macaroni rain ravioli rent sand spaghetti vermicelli
   """
+
+const singular_in_s: List<Text> = ["countess", "duchess", "rhinoceros"]
 
 // Whether a word of this kind could be spelled this way.
 fn could_be(kind: Kind, spelling: Str) -> Bool {
   is_past = spelling.ends_with("ed") or irregular_verbs.words().has(spelling)
-  is_plural = spelling.ends_with("s") and not spelling.ends_with("us") and spelling != "rhinoceros"
+  is_plural = spelling == "teeth"
+    or (spelling.ends_with("s")
+      and not spelling.ends_with("us")
+      and not singular_in_s.has(spelling))
   is_uncounted = uncounted_nouns.words().has(spelling)
 
   match kind {

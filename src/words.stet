@@ -31,6 +31,8 @@ pub data Word {
   kind: Kind,
   // It's none if the word rhymes with no poem.
   rhyme: Rhyme?,
+  // Whether it belongs to the scene of the poem that it falls in.
+  is_story: Bool = false,
 }
 
 // Makes a word from syllables such as "ba-NA-na", where the strong ones are in capitals.
