@@ -82,7 +82,7 @@ fn draw_play(edit frame: Frame, game: Game, news: Run?) {
         sky_left + falling.left,
         sky_top + row,
         falling.word.shown,
-        style_of(falling.word.kind.part),
+        wording.marked(falling.word),
       )
     }
   }

@@ -1,6 +1,8 @@
 // A Session runs the view with no terminal.
 import ./collection { Collection }
 import ./player { Aim }
+import ./poems
+import ./words { Word }
 
 const left = "\x1b[D"
 const right = "\x1b[C"
@@ -35,6 +37,36 @@ fn Table.play_row(edit self, aim: Aim) -> Text {
 fn Table.finish_round(edit self, aim: Aim) -> Text {
   while @app.mode is :running { _ = @play_row(aim) }
   @press("")
+}
+
+// The words in these rows of the board that are in reverse video, apart from the empty beats.
+fn Table.marked_words(self, first_row: Size, end_row: Size) -> List<Text> {
+  board.draw(@app)
+    .runs()[first_row..end_row]
+    .flat_map(runs => runs.filter(run => run.style.reverse).map(run => Text(run.text)))
+    .filter(text => text.trim() != "da" and text.trim() != "DUM")
+}
+
+fn story_words_in(words: [Word], poem: poems.Poem) -> List<Text> {
+  words.filter(word => poem.story.words().has(word.spelling())).map(word => Text(word.shown))
+}
+
+test "story words are marked in the sky and in the line, and no others are" {
+  var game = Table(), in_sky = 0, in_line = 0
+  _ = game.press(" ")
+  while in_sky == 0 or in_line == 0 {
+    _ = game.press(" ")
+    while game.app.mode is :running {
+      (poem, round) = (copy game.app.game.poem, copy game.app.game.round)
+      expect game.marked_words(8, 20) == story_words_in(round.sky.words().reversed(), poem)
+      expect game.marked_words(6, 7) == story_words_in(round.line.words, poem)
+      in_sky += game.marked_words(8, 20).size
+      in_line += game.marked_words(6, 7).size
+      _ = game.play_row(:catch_helpful)
+    }
+
+    _ = game.press(" ")
+  }
 }
 
 test "a poem waits to be read, above its empty beats" {

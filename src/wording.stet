@@ -26,6 +26,10 @@ table color(part: PartOfSpeech) -> Color {
 
 pub fn style_of(part: PartOfSpeech) -> Style { Style { color: color(part), bold: true } }
 
+// A story word is in reverse video, which needs no color and no extra width. An underline would
+// pass for the mark of a rhyme.
+pub fn marked(word: Word) -> Style { Style { ..style_of(word.kind.part), reverse: word.is_story } }
+
 pub fn say(text: Str, style: Style = plain) -> Run { Run { text, style } }
 
 table sound(stress: Stress) -> Str {
@@ -41,7 +45,8 @@ fn empty_beats(line: Line) -> [Stress] { line.puzzle.goal.pattern[line.position.
 pub fn last_line(line: Line) -> List<Run> {
   var runs = List<Run>()
   for at, shown in line.shown_words() {
-    runs.push(say("{shown} ", style_of(line.words[at].kind.part)))
+    runs.push(say(shown, marked(line.words[at])))
+    runs.push(say(" "))
   }
 
   for stress in empty_beats(line) {
