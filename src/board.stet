@@ -13,6 +13,7 @@ const poem_top = 2
 const poem_left = sky_left + 2
 const sky_left = (columns - sky.columns) / 2
 const sky_top = 8
+const awards_left = 16
 const basket_row = sky_top + sky.rows
 const ground_row = basket_row + 1
 const hint_row = ground_row + 1
@@ -142,10 +143,14 @@ fn draw_result(edit frame: Frame, game: Game, save_problem: Text?) {
 
     draw_setting(edit frame, game, news)
     frame.put(poem_left, poem_top + 4, line.written(), good)
-    center(edit frame, sky_top + 3, [say("It scans! It rhymes!", good)])
-    center(edit frame, sky_top + 5, wording.last_line(line))
-    center(edit frame, sky_top + 6, [say("{line.points()} points")])
-    center(edit frame, sky_top + 9, [say("Press Space for the next poem.", bold)])
+    center(edit frame, sky_top + 1, [say("It scans! It rhymes!", good)])
+    center(edit frame, sky_top + 3, wording.last_line(line))
+    center(edit frame, sky_top + 4, [say("{line.points()} points, and a bonus of {line.bonus()}")])
+    for at, award in wording.awards(line.tally()) {
+      frame.put_row(awards_left, sky_top + 6 + at, [award])
+    }
+
+    center(edit frame, sky_top + 10, [say("Press Space for the next poem.", bold)])
   } else {
     draw_setting(edit frame, game, latest_news(game.round))
     frame.put_row(poem_left, poem_top + 4, wording.last_line(line))

@@ -66,7 +66,8 @@ pub fn Game.advance(edit self) {
 
 // A line that's lost scores nothing.
 pub fn Game.score(self) -> Int {
-  @earlier_points + if @round.outcome() is :lost { 0 } else { @round.line.points() }
+  if @round.outcome() is :lost { return @earlier_points }
+  @earlier_points + @round.line.points() + @round.line.bonus()
 }
 
 // The poem with the line so far.

@@ -1,14 +1,18 @@
+import /test/referee
 import ./player { Aim, play_row }
 
 fn finish_round(edit game: Game, aim: Aim) {
   while game.round.outcome() is :playing { play_row(edit game.round, aim) }
 }
 
+// What a finished line adds to the score.
+fn worth(line: Line) -> Int { line.points() + 100 * (referee.stars(line.words) - 1) }
+
 test "a win keeps the score, and brings a faster poem" {
   var game = Game(1)
   expect game.score() == 0 and game.period() == 800ms
   finish_round(edit game, :catch_helpful)
-  points = game.round.line.points()
+  points = worth(game.round.line)
   game.advance()
   expect game.level == 1 and game.score() == points and game.period() == 750ms
   expect game.round.line.words.is_empty() and game.round.hearts == round.max_hearts
@@ -36,7 +40,7 @@ test "each poem begins with three hearts and two licenses, and those left over s
   }
 
   finish_round(edit game, :catch_helpful)
-  points = game.round.line.points()
+  points = worth(game.round.line)
   game.advance()
   expect game.round.hearts == 3 and game.round.licenses == 2 and game.score() == points
 }

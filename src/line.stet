@@ -2,6 +2,7 @@
 import ./progress { stands_at }
 import ./puzzle { Position, Puzzle, Refusal, reaches_end }
 import ./rules { can_be_completed, is_last_line, keeps_the_verse }
+import ./stars { Tally, merit_of, star_bonus }
 import ./words { Word }
 
 pub type Line {
@@ -92,6 +93,27 @@ pub fn Line.points(self) -> Int {
   claim result == @words.sum(word => word.shown.size * word.shown.size)
 
   @words.sum(word => word.points())
+}
+
+pub fn Line.tally(self) -> Tally {
+  claim progress.tallies(@words, result)
+
+  var tally = Tally {}
+  for at, word in @words {
+    invariant progress.tallies(@words[..at], tally)
+
+    tally = tally.after(merit_of(word))
+  }
+
+  tally
+}
+
+// What its stars add to the game's score.
+pub fn Line.bonus(self) -> Int {
+  claim result
+    == if is_last_line(@puzzle.goal, @words) { 100 * (rules.stars_of(@words) - 1) } else { 0 }
+
+  if @is_accepted() { star_bonus * (@tally().stars() - 1) } else { 0 }
 }
 
 // Returns the words as they fell, except that "a" becomes "an" before a vowel.

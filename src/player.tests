@@ -30,6 +30,11 @@ pub fn moves(round: Round, aim: Aim) -> List<Direction> {
     :dodge => false
   }
 
+  moves_to(round, wants)
+}
+
+pub fn moves_to(round: Round, wants: Bool) -> List<Direction> {
+  drop = round.sky.drops[rows - 1] else return []
   for distance in 0..=sky.columns {
     for direction in Direction.all {
       var basket = copy round.basket

@@ -2,6 +2,7 @@
 // looks at the whole line.
 import ./puzzle { Goal, Position, reaches_end }
 import ./rules { Ending, beats, can_be_completed, completes, is_last_line, parse }
+import ./stars { Tally }
 import ./words { Word }
 
 // The position describes these words, and they only fill the pattern if they finish the line.
@@ -10,6 +11,13 @@ pub spec fn stands_at(goal: Goal, line: [Word], position: Position) -> Bool {
     and beats(line) == goal.pattern[..position.beat]
     and parse(line) == position.phrase
     and (position.beat == goal.pattern.size) == is_last_line(goal, line)
+}
+
+// The tally describes these words.
+pub spec fn tallies(line: [Word], tally: Tally) -> Bool {
+  tally.opening_words == min(line.size, 2)
+    and tally.has_hero == rules.opens_with_hero(line)
+    and tally.has_story == rules.has_story_word(line)
 }
 
 // The look-ahead never accepts a word that leads nowhere.

@@ -37,3 +37,19 @@ pub spec data Ending { words: List<Word> }
 pub spec fn can_be_completed(goal: Goal, vocabulary: [Word], line: [Word]) -> Bool {
   any rest: Ending { completes(goal, vocabulary, line, rest.words) }
 }
+
+// "He" or "she" is the first or the second word.
+pub spec fn opens_with_hero(line: [Word]) -> Bool {
+  any at in 0..2 {
+    at < line.size and (line[at].shown == "he" or line[at].shown == "she")
+  }
+}
+
+pub spec fn has_story_word(line: [Word]) -> Bool {
+  any word in line { word.is_story }
+}
+
+// What a finished line earns.
+pub spec fn stars_of(line: [Word]) -> Int {
+  1 + (if opens_with_hero(line) { 1 } else { 0 }) + (if has_story_word(line) { 1 } else { 0 })
+}

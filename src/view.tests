@@ -2,6 +2,7 @@
 import ./collection { Collection }
 import ./player { Aim }
 import ./poems
+import ./sky
 import ./words { Word }
 
 const left = "\x1b[D"
@@ -300,4 +301,61 @@ test "Ctrl-Z pauses a running game as Space does, and leaves any other screen as
 
   expected = twin.press(if twin.app.mode is :running { " " } else { "" })
   expect game.press(ctrl_z) == expected
+}
+
+// A new game that's waiting to start on the keeper's poem.
+fn keepers_game(take limericks: List<Limerick> = []) -> Table {
+  var seed: u64 = 0
+  while not Table(seed).app.game.poem.lines[0].starts_with("A keeper") { seed += 1 }
+  var game = Table { ..Table(), app: App(seed, Collection { limericks }) }
+  _ = game.press(" ")
+  game
+}
+
+// Catches each of these words in turn, and dodges all that fall in between. Returns the screen.
+fn Table.catch_words(edit self, spellings: Str) -> Text {
+  if @app.mode is :ready { _ = @press(" ") }
+  for spelling in spellings.words() {
+    loop {
+      is_wanted = @app.game.round.sky.drops[sky.rows - 1]?.word.spelling() == spelling
+      for direction in player.moves_to(@app.game.round, is_wanted) { @app.steer(direction) }
+      @app.tick()
+      if is_wanted { break }
+    }
+  }
+
+  @press("")
+}
+
+fn shows_score(screen: Str, score: Int) -> Bool {
+  screen.lines()[0].trim().ends_with("Score {score}")
+}
+
+test "three stars add 200 to the score once the line is finished, and nothing to its points" {
+  var game = keepers_game()
+  expect shows_score(game.catch_words("so she tickled the llama with"), 112)
+  expect game.marked_words(6, 7) == ["LLAma"]
+
+  screen = game.catch_words("glue")
+  expect shows_score(screen, 328) and screen.contains("128 points, and a bonus of 200")
+  expect screen.contains("★ A finished line") and screen.contains("★ A story word, +100")
+  expect screen.contains(`★ "He" or "she" as its first or second word, +100`)
+  expect game.app.unsaved.map(limerick => limerick.points) == [128]
+  expect shows_score(game.press(" "), 328)
+}
+
+test "the result says which stars were earned, and what they add" {
+  (spellings, has_hero, has_story, points, score) = each(
+    ("so she tickled the walrus with glue", true, false, 139, 239),
+    ("so a penguin adopted a gnu", false, false, 113, 113),
+    ("so the bubbles collapsed and she flew", false, true, 177, 277),
+    ("so she slipped on the soap with a gnu", true, true, 117, 317),
+  )
+
+  var game = keepers_game()
+  screen = game.catch_words(spellings)
+  expect screen.contains("{points} points, and a bonus of {score - points}")
+  expect screen.contains(if has_hero { `★ "He" or "she"` } else { `☆ "He" or "she"` })
+  expect screen.contains(if has_story { "★ A story word" } else { "☆ A story word" })
+  expect shows_score(screen, score)
 }

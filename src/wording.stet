@@ -4,6 +4,7 @@ import ./grammar { PartOfSpeech }
 import ./line { Line }
 import ./puzzle { Refusal }
 import ./round { Event }
+import ./stars { Tally, star_bonus }
 import ./words { Stress, Word }
 
 pub const plain = Style {}
@@ -77,6 +78,19 @@ pub fn hint(line: Line) -> List<Run> {
   }
 
   runs
+}
+
+// A row for each star, which says what it's for and whether a finished line has earned it.
+pub fn awards(tally: Tally) -> [Run; 3] {
+  [
+    say("★ A finished line", bold),
+    award(tally.has_hero, `"He" or "she" as its first or second word`),
+    award(tally.has_story, "A story word"),
+  ]
+}
+
+fn award(is_earned: Bool, reason: Str) -> Run {
+  if is_earned { say("★ {reason}, +{star_bonus}", bold) } else { say("☆ {reason}", faint) }
 }
 
 // `line` is as the event left it.

@@ -24,6 +24,12 @@ pub fn Referee.hears_no_fault(self, line: [Word]) -> Bool {
     and (filled != @pattern or line.last()?.rhyme == @rhyme)
 }
 
+// What a finished line earns.
+pub fn stars(line: [Word]) -> Int {
+  has_hero = line.first_items(2).any(word => word.kind is :pronoun)
+  1 + [has_hero, line.any(word => word.is_story)].count(is_earned => is_earned)
+}
+
 // `tried` has the number of beats and the phrase of each beginning that has led nowhere.
 fn Referee.can_finish(self, edit line: List<Word>, edit tried: Set<(Int, Phrase)>) -> Bool {
   filled = beats(line)
