@@ -2,6 +2,7 @@
 import extra/tui { Frame, Run }
 import ./app { App }
 import ./game { Game }
+import ./line { Line }
 import ./round { Round, max_hearts }
 import ./sky
 import ./wording { bad, bold, faint, good, plain, rhyming, say, style_of }
@@ -76,7 +77,7 @@ fn latest_news(round: Round) -> Run? { round.event.map(event => wording.report(e
 
 fn draw_play(edit frame: Frame, game: Game, news: Run?) {
   draw_setting(edit frame, game, news)
-  frame.put_row(poem_left, poem_top + 4, wording.last_line(game.round.line))
+  draw_unfinished_line(edit frame, game.round.line)
   for row, drop in game.round.sky.drops {
     if drop is some(falling) {
       frame.put(
@@ -127,6 +128,14 @@ fn draw_setting(edit frame: Frame, game: Game, news: Run?) {
   }
 }
 
+// The stars that are within reach go just below it, on the roof of the sky.
+fn draw_unfinished_line(edit frame: Frame, line: Line) {
+  frame.put_row(poem_left, poem_top + 4, wording.last_line(line))
+  center(edit frame, sky_top - 1, [
+    say(" {wording.rating(line.stars_in_reach())} within reach ", bold),
+  ])
+}
+
 fn draw_basket(edit frame: Frame, round: Round) {
   inside = "_".repeat(sky.basket_width - 2)
   frame.put(sky_left + round.basket.left(), basket_row, "\\{inside}/", bold)
@@ -153,7 +162,7 @@ fn draw_result(edit frame: Frame, game: Game, save_problem: Text?) {
     center(edit frame, sky_top + 10, [say("Press Space for the next poem.", bold)])
   } else {
     draw_setting(edit frame, game, latest_news(game.round))
-    frame.put_row(poem_left, poem_top + 4, wording.last_line(line))
+    draw_unfinished_line(edit frame, line)
     finished = game.level.with_noun("limerick", "limericks")
     center(edit frame, sky_top + 2, [say("The muse has left.", bad)])
     center(edit frame, sky_top + 3, [

@@ -33,18 +33,18 @@ const sayings = """
   da: a and at ate big but fell felt for found from got had in like looked met most of old on poor
   da: quite ran sang seemed small so the then till took turned wee went wet with
   DUM da: armor artist backflip backward badger bagpipes baker belly bishop bonnet borrowed bubbles
-  DUM da: bubbly bucket buttered cabbage cackled camel carrots cauldron charming countess crater
-  DUM da: crayons crumpets crumpled crusty cuddled custard daring deli dentist dentures diver doodle
-  DUM da: dragon drawbridge duchess dumplings eager earplugs easel emptied eyebrows feathers feudal
-  DUM da: flattened fluffy frightened galloped gargled giggled glumly goggles gravy grumpy hairy
-  DUM da: helmet hiccuped hurried icing inky into jelly juggled keeper kitten kneaded knitted
-  DUM da: knotted lady lathered lectured lifeguard llama mayor muddy mumbled neighbors nibbled
-  DUM da: noodle over paddle painted palace parrot penguin pickles pillow pirate polished poodle
-  DUM da: practiced proudly pudding purple rabbit rather rusty seasick sideways sizzled skidded
-  DUM da: sleepy slippers slithered smelly softly soggy spotted steeple sticky stranded strudel
-  DUM da: sunburned swatted tadpoles tangled teapot telly tickled tiny tiptoed toasted tooted
-  DUM da: toothless traveled treasure trousers trumpet tumbled turnip under vanished very vicar
-  DUM da: voters waddled walrus welly whiskers whistled wildly wizard wobbly wriggled yodeled
+  DUM da: bubbly bucket buttered cabbage cackled carrots cauldron charming countess crayons crumpets
+  DUM da: crumpled crusty cuddled custard daring deli dentist dentures diver doodle dragon
+  DUM da: drawbridge dumplings eager easel emptied eyebrows feathers feudal flattened fluffy
+  DUM da: frightened galloped gargled giggled glumly goggles gravy grumpy hairy hanky helmet
+  DUM da: hiccuped hurried icing inky into jelly juggled keeper kitten kneaded knitted knotted lady
+  DUM da: lathered lectured lifeguard llama lunar mayor muddy mumbled nibbled noodle over paddle
+  DUM da: painted palace parrot penguin pickles pillow pirate polished poodle practiced proudly
+  DUM da: pudding purple rabbit rather rusty seasick sideways sizzled skidded sleepy slippers
+  DUM da: slithered smelly softly soggy spotted steeple sticky stranded strudel sunburned swatted
+  DUM da: tadpoles tangled teapot telly thirsty tickled tiny tiptoed toasted tooted toothless
+  DUM da: traveled treasure trousers trumpet tumbled turnip under vanished very vicar voters waddled
+  DUM da: walrus welly whiskers whistled wildly wizard wobbly wriggled yodeled
   da DUM: about absurd admired affair afloat ahead alarmed annoyed around away baboon balloon bamboo
   da DUM: bassoon became behind beside bizarre canoe champagne collapsed complained confused cravat
   da DUM: cuisine debris despair devoured disdain eclair eloped embraced escaped fondue gazelle
@@ -52,10 +52,10 @@ const sayings = """
   da DUM: mirage mistake mustache opaque outside polite puree pursued raccoon ravine refrain remote
   da DUM: sardine serene settee settees shampoo tattoo trapeze trombone tureen typhoon until urbane
   da DUM: withdrew without
-  DUM da da: bicycle broccoli chocolate crocodile elegant elephant furious gracefully handkerchief
-  DUM da da: hypnotized magical marmalade marvelous merrily musical noisily octopus parasol pelican
-  DUM da da: pitiful porcupine pulverized sausages secondhand sheepishly shoelaces slippery solemnly
-  DUM da da: sorrowful talkative tentacles terribly thunderous underpants utterly visited
+  DUM da da: bicycle broccoli chocolate crocodile elegant elephant furious gracefully hypnotized
+  DUM da da: magical marmalade marvelous merrily musical noisily octopus pelican pitiful porcupine
+  DUM da da: pulverized sausages secondhand sheepishly shoelaces slippery solemnly sorrowful
+  DUM da da: talkative terribly thunderous underpants utterly visited
   da DUM da: adopted allergic bamboozled banana bewildered caboodle cavorted confetti demolished
   da DUM da: discovered discreetly elected enormous erupted evicted exploded extremely flamingo
   da DUM da: galoshes gigantic gorilla indignant insulted invented inventive invited majestic

@@ -1,8 +1,9 @@
 // The last line of a limerick, as it's built word by word.
+import ./outlook { Standing }
 import ./progress { stands_at }
 import ./puzzle { Position, Puzzle, Refusal, reaches_end }
 import ./rules { can_be_completed, is_last_line, keeps_the_verse }
-import ./stars { Tally, merit_of, star_bonus }
+import ./stars { Stars, Tally, merit_of, star_bonus }
 import ./words { Word }
 
 pub type Line {
@@ -107,6 +108,11 @@ pub fn Line.tally(self) -> Tally {
 
   tally
 }
+
+pub fn Line.standing(self) -> Standing { Standing { position: @position, tally: @tally() } }
+
+// The most stars that it could still be finished with.
+pub fn Line.stars_in_reach(self) -> Stars { @puzzle.most_stars(@standing()) }
 
 // What its stars add to the game's score.
 pub fn Line.bonus(self) -> Int {

@@ -156,3 +156,41 @@ test "the game and the referee agree on every word, at each step of a line" {
 
   expect line.is_accepted()
 }
+
+test "the game and the referee agree on the stars within reach, at each step of a line" {
+  var line = Line.start(each(poems.all).puzzle()) else panic("it can't be finished")
+  referee = referee_of(line)
+  var rng = random.new(each(0..3))
+  expect line.stars_in_reach() == 3
+  while not line.is_accepted() {
+    helpful = line.puzzle.helpful_words(line.position)
+    expect line.add(rng.choice(helpful) else panic("it can't be finished")) is none
+    expect line.stars_in_reach() == referee.most_stars(line.words)
+  }
+}
+
+// Whether the word can stand in a three-star line that begins with this one.
+fn can_star(line: Line, word: Word, edit tried: Set<Standing>) -> Bool {
+  if line.stars_in_reach() < 3 { return false }
+  if line.words.has(word) { return referee_of(line).most_stars(line.words) == 3 }
+  if not tried.add(line.standing()) { return false }
+  for next in [word] + line.puzzle.helpful_words(line.position) {
+    var longer = copy line
+    if longer.add(next) is none and can_star(longer, word, edit tried) { return true }
+  }
+
+  false
+}
+
+// The story words that can't.
+fn misfits(line: Line) -> List<Text> {
+  line.puzzle.words.filter_map(word => {
+    var tried = Set<Standing>()
+    if word.is_story and not can_star(line, word, edit tried) { Text(word.shown) } else { none }
+  })
+}
+
+test "every story word can stand in a three-star line" {
+  line = Line.start(each(poems.all).puzzle()) else panic("it can't be finished")
+  expect misfits(line) == []
+}

@@ -62,7 +62,7 @@ pub const all: List<Poem> = [
       "When the neighbors complained,",
       "He looked terribly pained,",
     ],
-    story: "practiced neighbors complained pained crater tooted earplugs musical tune",
+    story: "practiced night complained pained lunar tooted din musical tune",
   },
   Poem {
     hero: :woman,
@@ -74,7 +74,7 @@ pub const all: List<Poem> = [
       "She sat there a week",
       "With some sand on her cheek,",
     ],
-    story: "duchess stranded sand cheek camel sizzled sunburned parasol mirage",
+    story: "stranded week sand cheek palm sizzled sunburned thirsty mirage",
   },
   Poem {
     hero: :man,
@@ -110,7 +110,7 @@ pub const all: List<Poem> = [
       "It poured with one arm",
       "And had buckets of charm,",
     ],
-    story: "lady invited squid teapot tentacles inky crumpets charming sipped",
+    story: "lady invited squid arm teapot inky crumpets charming sipped",
   },
   Poem {
     hero: :man,
@@ -206,7 +206,7 @@ pub const all: List<Poem> = [
       "It went off with a bang,",
       "All the palace bells rang,",
     ],
-    story: "inventive marmalade bang palace bells crown throne sticky exploded",
+    story: "inventive bang palace bells gears crown throne sticky exploded",
   },
   Poem {
     hero: :man,
@@ -218,7 +218,7 @@ pub const all: List<Poem> = [
       "He toasted the town",
       "Till the steeple turned brown,",
     ],
-    story: "dragon allergic thunderous toasted town steeple scorched sparks handkerchief",
+    story: "dragon allergic thunderous toasted town steeple scorched sparks hanky",
   },
   Poem {
     hero: :woman,

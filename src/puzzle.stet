@@ -1,5 +1,7 @@
 // What a last line has to do, and which words can still get it there.
 import ./grammar { Phrase }
+import ./outlook { Outlook, Standing }
+import ./stars { Stars }
 import ./words { Rhyme, Stresses, Word }
 
 pub data Goal { pattern: Stresses, rhyme: Rhyme }
@@ -48,6 +50,8 @@ pub type Puzzle {
   pub readonly words: List<Word>,
   // The positions short of the end from which these words can finish the line.
   open: Set<Position>,
+  // It has no say in how a word is judged.
+  outlook: Outlook,
 }
   claim every from: Position {
     if from.beat < @goal.pattern.size { @open.has(from) == reaches_end(@goal, @words, from) }
@@ -76,7 +80,8 @@ pub fn Puzzle.new(take goal: Goal, take words: List<Word>) -> Puzzle {
     }
   }
 
-  Puzzle { goal, words, open }
+  outlook = Outlook(goal, words)
+  Puzzle { goal, words, open, outlook }
 }
 
 fn look_ahead(goal: Goal, open: Set<Position>, from: Position, word: Word) -> Verdict {
@@ -103,3 +108,6 @@ pub fn Puzzle.helps(self, from: Position, word: Word) -> Bool { @judge(from, wor
 pub fn Puzzle.helpful_words(self, from: Position) -> List<Word> {
   @words.filter(word => @helps(from, word))
 }
+
+// The most stars that a line could be finished with from here.
+pub fn Puzzle.most_stars(self, from: Standing) -> Stars { @outlook.most_stars(@goal, from) }

@@ -16,7 +16,7 @@ pub type Licenses = Int where 0 <= it <= max_licenses
 pub type Percent = Int where 0 <= it <= 100
 pub type Outcome = playing | won | lost
 pub type Cost = heart | license
-pub type Event = kept(Word) | bounced(Word, Refusal, Cost) | tossed(Word)
+pub type Event = kept(word: Word, loses_star: Bool) | bounced(Word, Refusal, Cost) | tossed(Word)
 
 pub type Round {
   pub readonly line: Line,
@@ -129,6 +129,7 @@ pub fn Round.tick(edit self) {
   if @outcome() is not :playing { return }
 
   if @sky.fall() is some(drop) and @basket.is_under(drop) {
+    in_reach = @line.stars_in_reach()
     if @line.add(drop.word) is some(reason) {
       cost = cost_of(reason, @licenses)
       match cost {
@@ -138,7 +139,7 @@ pub fn Round.tick(edit self) {
 
       @event = :bounced(drop.word, reason, cost)
     } else {
-      @event = :kept(drop.word)
+      @event = :kept(drop.word, @line.stars_in_reach() < in_reach)
     }
   }
 

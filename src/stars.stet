@@ -25,6 +25,19 @@ type OpeningWords = Int where 0 <= it <= opening_size
 // All that matters to the stars about the words so far.
 pub data Tally { opening_words: OpeningWords = 0, has_hero: Bool = false, has_story: Bool = false }
 
+pub fn Tally.all() -> List<Tally> {
+  claim every tally: Tally { result.has(tally) }
+
+  var found = List<Tally>()
+  for opening_words in 0..=opening_size {
+    for has_hero in [false, true] {
+      for has_story in [false, true] { found.push(Tally { opening_words, has_hero, has_story }) }
+    }
+  }
+
+  found
+}
+
 pub fn Tally.after(self, merit: Merit) -> Tally {
   Tally {
     opening_words: min(@opening_words + 1, opening_size),

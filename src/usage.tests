@@ -17,39 +17,39 @@ fn words_used_as(kind: Kind) -> Str {
       absurd alarmed allergic apoplectic bald bare bewildered big bizarre blue bubbly charming clean
       confused crumpled crusty damp daring dead debonair eager elegant enormous fake fat feudal flat
       fluffy free furious gigantic green grumpy hairy hoarse huge immense immune impolite indignant
-      inflatable inky insane inventive invisible knotted magical magnificent majestic maroon
+      inflatable inky insane inventive invisible knotted lunar magical magnificent majestic maroon
       marvelous mean muddy musical new old opaque overcooked overdue overfed pained pink pitiful
       plain plump polite poor preposterous purple red remote ridiculous rusty seasick secondhand
       serene sleepy slippery small smelly soggy sorrowful spotted square sticky stranded sunburned
-      suspicious talkative tangled thunderous tiny toothless unbelievable underfed unexpected urbane
-      vain wee wet wobbly
+      suspicious talkative tangled thirsty thunderous tiny toothless unbelievable underfed
+      unexpected urbane vain wee wet wobbly
       """
     // "He found a _", but not "He found _"
     :singular => """
-      accordion affair afternoon armadillo artist baboon backflip badger baker ballerina balloon
+      accordion affair afternoon arm armadillo artist baboon backflip badger baker ballerina balloon
       banana bang barometer bassoon bat bean bear bed bee belly bicycle bishop boat bonnet brain
-      breeze broom bucket caboodle camel cane canoe cat cauldron chain chair cheek cheer chimpanzee
-      choir clarinet coat cockatoo cough countess crane crater cravat crocodile crowd crown deli
-      dentist didgeridoo diver doodle dragon drain drake drawbridge duchess duck easel eclair
-      elephant flake flamingo flea frog gate gazelle giraffe gnat gnu goat goatee gorilla
-      handkerchief hare hat head helmet hippopotamus hullabaloo hymn kangaroo kazoo keeper key
-      kitten knee knight labradoodle lady lagoon lake librarian lifeguard llama macaroon machine
-      mare marquee mat mayor millionaire mirage mistake moat moon mustache noodle note nun oat
-      octopus owl paddle palace parasol parrot pea pear pelican penguin piano pig pillow pirate
-      plane poodle pool porcupine prune queen rabbit raccoon rake rat ravine referee refrain
-      rhinoceros sail sardine sea settee shed shoe shrew sled slope smack snake sneeze sock spell
-      splash spoon squeak squid steeple stoat submarine tambourine tangerine tattoo teapot telly
-      throat throne town train trampoline trapeze tree trombone trumpet tune tureen turnip typhoon
-      umbrella vat vicar violin volcano walrus wand welly wheeze wig witch wizard yak zoo
+      breeze broom bucket caboodle cane canoe cat cauldron chain chair cheek cheer chimpanzee choir
+      clarinet coat cockatoo cough countess crane cravat crocodile crowd crown deli dentist
+      didgeridoo din diver doodle dragon drain drake drawbridge duck easel eclair elephant flake
+      flamingo flea frog gate gazelle giraffe gnat gnu goat goatee gorilla hanky hare hat head
+      helmet hippopotamus hullabaloo hymn kangaroo kazoo keeper key kitten knee knight labradoodle
+      lady lagoon lake librarian lifeguard llama macaroon machine mare marquee mat mayor millionaire
+      mirage mistake moat moon mustache night noodle note nun oat octopus owl paddle palace palm
+      parrot pea pear pelican penguin piano pig pillow pirate plane poodle pool porcupine prune
+      queen rabbit raccoon rake rat ravine referee refrain rhinoceros sail sardine sea settee shed
+      shoe shrew sled slope smack snake sneeze sock spell splash spoon squeak squid steeple stoat
+      submarine tambourine tangerine tattoo teapot telly throat throne town train trampoline trapeze
+      tree trombone trumpet tune tureen turnip typhoon umbrella vat vicar violin volcano walrus wand
+      week welly wheeze wig witch wizard yak zoo
       """
     // "He found _", but not "He found a _"
     :plural => """
       armor asparagus bagpipes bamboo beans bees bells broccoli bubbles camembert carrots
       chimpanzees confetti crayons cream crumbs crumpets debris dentures despair disdain ducks
-      dumplings dungarees earplugs eels eyebrows feathers flair fleas galoshes gasoline glee glue
-      goggles goo gums icing keys knees macaroni neighbors owls pajamas peas pickles potatoes rain
-      ravioli rent sand sausages settees shoelaces skis slippers socks spaghetti sparks tadpoles
-      teeth tentacles trees trousers underpants vermicelli voters whiskers
+      dumplings dungarees eels eyebrows feathers flair fleas galoshes gasoline gears glee glue
+      goggles goo gums icing keys knees macaroni owls pajamas peas pickles potatoes rain ravioli
+      rent sand sausages settees shoelaces skis slippers socks spaghetti sparks tadpoles teeth trees
+      trousers underpants vermicelli voters whiskers
       """
     // Both "He found a _" and "He found _"
     :substance => """

@@ -341,7 +341,8 @@ test "three stars add 200 to the score once the line is finished, and nothing to
   expect screen.contains("★ A finished line") and screen.contains("★ A story word, +100")
   expect screen.contains(`★ "He" or "she" as its first or second word, +100`)
   expect game.app.unsaved.map(limerick => limerick.points) == [128]
-  expect shows_score(game.press(" "), 328)
+  next = game.press(" ")
+  expect shows_score(next, 328) and stars_in_reach(next) == 3
 }
 
 test "the result says which stars were earned, and what they add" {
@@ -358,4 +359,44 @@ test "the result says which stars were earned, and what they add" {
   expect screen.contains(if has_hero { `★ "He" or "she"` } else { `☆ "He" or "she"` })
   expect screen.contains(if has_story { "★ A story word" } else { "☆ A story word" })
   expect shows_score(screen, score)
+}
+
+fn stars_in_reach(screen: Str) -> Int {
+  roof = screen.lines()[7]
+  expect roof.contains("within reach") and roof.count("★") + roof.count("☆") == 3
+  roof.count("★")
+}
+
+// The stars within reach after each of these words.
+fn reach_after_each(spellings: Str) -> List<Int> {
+  var game = keepers_game(), counts = List<Int>()
+  for spelling in spellings.words() { counts.push(stars_in_reach(game.catch_words(spelling))) }
+  counts
+}
+
+test reach_after_each {
+  "so she tickled the llama with" => [3, 3, 3, 3, 3, 3]
+  "so a penguin adopted a"        => [3, 2, 2, 1, 1]
+}
+
+test "a word that puts a star out of reach is a good catch, and tossing it brings the star back" {
+  var game = keepers_game()
+  expect not game.catch_words("so she tickled the").contains("out of reach")
+  screen = game.catch_words("walrus")
+  expect screen.contains("so she TICKled the WALrus") and screen.contains("♥ ♥ ♥   Licenses 2")
+  expect stars_in_reach(screen) == 2 and screen.contains("WALrus +36. A star is out of reach.")
+
+  var kept = Table { ..Table(), app: game.app }
+  expect not kept.catch_words("with").contains("out of reach")
+  expect stars_in_reach(game.press(backspace)) == 3
+}
+
+test "a story word bounces like any other, and the stars stay within reach" {
+  var game = keepers_game()
+  var screen = game.catch_words("so she llama")
+  expect screen.contains("♥ ♥ ♥   Licenses 1") and stars_in_reach(screen) == 3
+
+  screen = game.catch_words("tickled llama")
+  expect screen.contains("♥ ♥ ·   Licenses 1") and stars_in_reach(screen) == 3
+  expect screen.contains(`"LLAma" goes DUM da, not da DUM.`)
 }

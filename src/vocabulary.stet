@@ -187,21 +187,20 @@ table rhymed(rhyme: Rhyme, kind: Kind) -> Str {
 fn reserved_for_stories(kind: Kind) -> Str {
   match kind {
     :adjective => """
-      PAINED HOARSE STRAND-ed SUN-burned MUD-dy INK-y CHARM-ing RUST-y CRUM-pled EA-ger CRUST-y
-      BUB-bly SEA-sick TOOTH-less TAN-gled DAR-ing KNOT-ted MAG-i-cal TALK-a-tive SEC-ond-hand
-      SOR-row-ful THUN-der-ous in-VEN-tive al-LER-gic
+      HOARSE PAINED BUB-bly CHARM-ing CRUM-pled CRUST-y DAR-ing EA-ger INK-y KNOT-ted LU-nar MUD-dy
+      RUST-y SEA-sick STRAND-ed SUN-burned TAN-gled THIRST-y TOOTH-less MAG-i-cal SEC-ond-hand
+      SOR-row-ful TALK-a-tive THUN-der-ous al-LER-gic in-VEN-tive
       """
     :singular => """
-      CHEEK CHOIR HYMN CROWD CHEER SQUID KNIGHT SQUEAK GATE SPELL WAND COUGH SLOPE SAIL BANG CROWN
-      THRONE TOWN WITCH BROOM SMACK POOL SPLASH CRA-ter DUCH-ess CAM-el MAY-or BACK-flip DRAW-bridge
-      LA-dy HEL-met WIZ-ard RAB-bit COUNT-ess KIT-ten BAK-er PIL-low KEEP-er LLA-ma PI-rate PAR-rot
-      DEN-tist PAL-ace DRAG-on STEE-ple CAUL-dron VIC-ar PAD-dle DIV-er LIFE-guard ART-ist EA-sel
-      mi-RAGE PAR-a-sol HAND-ker-chief
+      ARM BANG BROOM CHEEK CHEER CHOIR COUGH CROWD CROWN DIN GATE HYMN KNIGHT NIGHT PALM POOL SAIL
+      SLOPE SMACK SPELL SPLASH SQUEAK SQUID THRONE TOWN WAND WEEK WITCH ART-ist BACK-flip BAK-er
+      CAUL-dron COUNT-ess DEN-tist DIV-er DRAG-on DRAW-bridge EA-sel HANK-y HEL-met KEEP-er KIT-ten
+      LA-dy LIFE-guard LLA-ma MAY-or PAD-dle PAL-ace PAR-rot PIL-low PI-rate RAB-bit STEE-ple VIC-ar
+      WIZ-ard mi-RAGE
       """
     :plural => """
-      SAND CREAM TEETH GUMS BELLS SPARKS OWLS RENT DUCKS CRUMBS NEIGH-bors EAR-plugs TAD-poles
-      VOT-ers CRUM-pets AR-mor CAR-rots FEATH-ers BUB-bles DEN-tures IC-ing GOG-gles CRAY-ons
-      TEN-ta-cles SHOE-lac-es
+      BELLS CREAM CRUMBS DUCKS GEARS GUMS OWLS RENT SAND SPARKS TEETH AR-mor BUB-bles CAR-rots
+      CRAY-ons CRUM-pets DEN-tures FEATH-ers GOG-gles IC-ing TAD-poles VOT-ers SHOE-lac-es
       """
     :substance => "DOUGH SOAP TREAS-ure"
     :transitive => """

@@ -54,7 +54,7 @@ const uncounted_nouns = """
   goo icing macaroni rain ravioli rent sand spaghetti vermicelli
   """
 
-const singular_in_s: List<Text> = ["countess", "duchess", "rhinoceros"]
+const singular_in_s: List<Text> = ["countess", "rhinoceros"]
 
 // Whether a word of this kind could be spelled this way.
 fn could_be(kind: Kind, spelling: Str) -> Bool {

@@ -4,7 +4,7 @@ import ./grammar { PartOfSpeech }
 import ./line { Line }
 import ./puzzle { Refusal }
 import ./round { Event }
-import ./stars { Tally, star_bonus }
+import ./stars { Stars, Tally, max_stars, star_bonus }
 import ./words { Stress, Word }
 
 pub const plain = Style {}
@@ -80,6 +80,9 @@ pub fn hint(line: Line) -> List<Run> {
   runs
 }
 
+// Such as "★★☆" for two.
+pub fn rating(stars: Stars) -> Text { "★".repeat(stars) + "☆".repeat(max_stars - stars) }
+
 // A row for each star, which says what it's for and whether a finished line has earned it.
 pub fn awards(tally: Tally) -> [Run; 3] {
   [
@@ -96,7 +99,8 @@ fn award(is_earned: Bool, reason: Str) -> Run {
 // `line` is as the event left it.
 pub fn report(event: Event, line: Line) -> Run {
   match event {
-    :kept(word) => say("{word.shown} +{word.points()}", good)
+    :kept(word, false) => say("{word.shown} +{word.points()}", good)
+    :kept(word, true) => say("{word.shown} +{word.points()}. A star is out of reach.", good)
     :tossed(word) => say("Out goes {word.shown}.")
     :bounced(word, reason, :heart) => say(explain(reason, word, line), bad)
     // The usual words for this reason wouldn't fit under the sky along with the license.

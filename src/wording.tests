@@ -12,7 +12,7 @@ fn news(spellings: Str) -> Text {
     event: Event = if line.add(word) is some(reason) {
       :bounced(word, reason, :heart)
     } else {
-      :kept(word)
+      :kept(word, false)
     }
 
     said = report(event, line).text
@@ -33,9 +33,12 @@ test news {
   "he tickled a goat and he"        => `"he" leaves no room for the rhyme.`
 }
 
-test "for any word, a message fits under the sky, and is red unless it says that a license paid" {
+test "for any word, a message fits under the sky, and is red only if a heart was lost" {
   line = Line.start(each(poems.all[..2]).puzzle()) else panic("it can't be finished")
   for word in line.puzzle.words {
+    kept = report(:kept(word, true), line)
+    expect kept.style.color is not :red and kept.text.size + 2 <= sky.columns
+
     for reason in Refusal.all {
       heart = report(:bounced(word, reason, :heart), line)
       expect heart.style.color is :red and not heart.text.contains("license")

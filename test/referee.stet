@@ -26,8 +26,50 @@ pub fn Referee.hears_no_fault(self, line: [Word]) -> Bool {
 
 // What a finished line earns.
 pub fn stars(line: [Word]) -> Int {
-  has_hero = line.first_items(2).any(word => word.kind is :pronoun)
-  1 + [has_hero, line.any(word => word.is_story)].count(is_earned => is_earned)
+  1 + [has_hero(line), has_story(line)].count(is_earned => is_earned)
+}
+
+fn has_hero(line: [Word]) -> Bool { line.first_items(2).any(word => word.kind is :pronoun) }
+
+fn has_story(line: [Word]) -> Bool { line.any(word => word.is_story) }
+
+// The most stars that the line could be finished with, or 0 if it can't be.
+pub fn Referee.most_stars(self, line: [Word]) -> Int {
+  var longer = copy line, tried = Set<Beginning>()
+  @best_ending(edit longer, edit tried)
+}
+
+// Two lines that agree in these have the same endings, with the same stars.
+data Beginning { beats: Int, phrase: Phrase, is_one_word: Bool, has_hero: Bool, has_story: Bool }
+
+// It skips the beginnings in `tried`, whose endings have been counted already.
+fn Referee.best_ending(self, edit line: List<Word>, edit tried: Set<Beginning>) -> Int {
+  filled = beats(line)
+  if filled.size >= @pattern.size {
+    return if @accepts(line) { stars(line) } else { 0 }
+  }
+
+  phrase = parse(line) else return 0
+  if filled != @pattern[..filled.size] { return 0 }
+  beginning = Beginning {
+    beats: filled.size,
+    phrase,
+    is_one_word: line.size == 1,
+    has_hero: has_hero(line),
+    has_story: has_story(line),
+  }
+
+  if not tried.add(beginning) { return 0 }
+
+  var most = 0
+  for word in @vocabulary {
+    if most == 3 or phrase.after(word.kind) is none { continue }  // This only saves time.
+    line.push(word)
+    most = max(most, @best_ending(edit line, edit tried))
+    _ = line.pop()
+  }
+
+  most
 }
 
 // `tried` has the number of beats and the phrase of each beginning that has led nowhere.
