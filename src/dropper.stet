@@ -5,12 +5,12 @@ import ./line { Line }
 import ./puzzle { Position }
 import ./words { Word }
 
-// Chooses a word that leads to a finished line. `in_air` is in landing order, here and below.
-pub fn helpful(line: Line, in_air: [Word], edit rng: Rng) -> Word {
+// Chooses a word that keeps the stars within reach. `in_air` is in landing order, here and below.
+pub fn starry(line: Line, in_air: [Word], edit rng: Rng) -> Word {
   proved require not line.is_accepted()
-  claim line.puzzle.words.has(result) and line.welcomes(result)
+  claim line.puzzle.words.has(result) and line.keeps_stars(result)
 
-  pick(line.puzzle.helpful_words(line.position), line, in_air, edit rng)
+  pick(line.puzzle.starry_words(line.standing()), line, in_air, edit rng)
     else panic("the line can't be finished")
 }
 
@@ -28,7 +28,7 @@ pub fn mixed(line: Line, in_air: [Word], edit rng: Rng) -> Word {
     else => line.puzzle.words
   }
 
-  pick(candidates, line, in_air, edit rng) else helpful(line, in_air, edit rng)
+  pick(candidates, line, in_air, edit rng) else starry(line, in_air, edit rng)
 }
 
 // Where the line would stand if the player caught each word that fits, short of finishing it.

@@ -1,6 +1,6 @@
 // A proof that every round can be won. It plays the real round as a careful player would, by
 // steering and waiting. The game never runs this code.
-import ./round { Round, is_helpful, is_unharmed }
+import ./round { Round, is_starry, is_unharmed }
 import ./sky { Direction, rows }
 
 // Wherever play has got to, steering is enough to win from there, with no heart or license lost.
@@ -26,9 +26,9 @@ fn catch_next_word(edit round: Round) {
 
   for waited in 0..rows {
     invariant identical(round.line, old round.line) and is_unharmed(old round, round)
-    invariant any row in waited..rows { is_helpful(round.line, round.sky.drops[row]) }
+    invariant any row in waited..rows { is_starry(round.line, round.sky.drops[row]) }
 
-    is_wanted = round.sky.drops[rows - 1] is some(drop) and round.line.welcomes(drop.word)
+    is_wanted = round.sky.drops[rows - 1] is some(drop) and round.line.keeps_stars(drop.word)
     meet_lowest_word(edit round, is_wanted)
     round.tick()
     if is_wanted { return }

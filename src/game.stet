@@ -79,14 +79,15 @@ pub fn Game.limerick(self) -> Limerick {
   }
 }
 
-// One way to finish the line so far, to show to a player who has lost it.
+// One way to finish the line so far with all the stars in reach, to show to a player who has lost
+// it.
 pub fn Game.possible_ending(self) -> Line {
   claim result.is_accepted()
 
   // With a copy of the generator, it's the same each time it's asked for.
   var line = copy @round.line, rng = copy @rng
   while not line.is_accepted() {
-    word = dropper.helpful(line, [], edit rng)
+    word = dropper.starry(line, [], edit rng)
     if line.add(word) is not none { panic("a helpful word was refused") }
   }
 

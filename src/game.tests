@@ -63,11 +63,12 @@ test "every poem comes up before any is repeated, and the pace levels off" {
   expect seen.size == poems.all.size and game.period() == 300ms
 }
 
-test "the ending that's suggested keeps the player's words" {
-  var game = Game(5)
+test "the ending that's suggested keeps the player's words, and has the stars in reach" {
+  var game = Game(u64(each(0..20)))
   while game.round.line.words.size < 2 { play_row(edit game.round, :catch_helpful) }
   ending = game.possible_ending()
   expect ending.is_accepted() and ending.words[..2] == game.round.line.words
+  expect referee.stars(ending.words) == player.referee_of(ending).most_stars(ending.words[..2])
 }
 
 // How many of 1,000 rows bring a word to a player who dodges them all.

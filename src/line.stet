@@ -114,6 +114,11 @@ pub fn Line.standing(self) -> Standing { Standing { position: @position, tally: 
 // The most stars that it could still be finished with.
 pub fn Line.stars_in_reach(self) -> Stars { @puzzle.most_stars(@standing()) }
 
+// Whether the word, if it came next, would keep that many stars within reach.
+pub fn Line.keeps_stars(self, word: Word) -> Bool {
+  @puzzle.starry_step(@standing(), word) is not none
+}
+
 // What its stars add to the game's score.
 pub fn Line.bonus(self) -> Int {
   claim result

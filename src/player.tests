@@ -5,7 +5,7 @@ import ./round { Round }
 import ./sky { Basket, Direction, rows }
 import ./words { Word }
 
-pub type Aim = catch_helpful | catch_harmful | catch_excusable | dodge
+pub type Aim = catch_helpful | catch_starry | catch_harmful | catch_excusable | dodge
 
 pub fn referee_of(line: Line) -> Referee {
   goal = line.puzzle.goal
@@ -14,6 +14,12 @@ pub fn referee_of(line: Line) -> Referee {
 
 // This asks the referee, and not the game.
 pub fn is_helpful(line: Line, word: Word) -> Bool { referee_of(line).welcomes(line.words, word) }
+
+// Whether the word keeps the stars within reach, by the referee too.
+pub fn is_starry(line: Line, word: Word) -> Bool {
+  referee = referee_of(line)
+  referee.most_stars(line.words + [word]) == referee.most_stars(line.words)
+}
 
 // Whether a license could pay for the word, by the referee too.
 pub fn is_excusable(line: Line, word: Word) -> Bool {
@@ -25,6 +31,7 @@ pub fn moves(round: Round, aim: Aim) -> List<Direction> {
   drop = round.sky.drops[rows - 1] else return []
   wants = match aim {
     :catch_helpful => is_helpful(round.line, drop.word)
+    :catch_starry => is_starry(round.line, drop.word)
     :catch_harmful => not is_helpful(round.line, drop.word)
     :catch_excusable => is_excusable(round.line, drop.word)
     :dodge => false
@@ -86,11 +93,11 @@ fn all_places() -> List<Basket> {
   found
 }
 
-// Presses one key at most, toward the lowest helpful word that can be reached safely.
-pub fn play_row_slowly(edit round: Round) {
+// Presses one key at most, toward the lowest word that it wants and can reach safely.
+pub fn play_row_slowly(edit round: Round, wants: fn(Line, Word) -> Bool) {
   var targets = List<Size?>()
   for row, drop in reverse round.sky.drops {
-    if drop is some(falling) and is_helpful(round.line, falling.word) { targets.push(row) }
+    if drop is some(falling) and wants(round.line, falling.word) { targets.push(row) }
   }
 
   for wanted in targets + [none] {

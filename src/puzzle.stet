@@ -1,6 +1,6 @@
 // What a last line has to do, and which words can still get it there.
 import ./grammar { Phrase }
-import ./outlook { Outlook, Standing }
+import ./outlook { Outlook, Standing, move_of }
 import ./stars { Stars }
 import ./words { Rhyme, Stresses, Word }
 
@@ -111,3 +111,14 @@ pub fn Puzzle.helpful_words(self, from: Position) -> List<Word> {
 
 // The most stars that a line could be finished with from here.
 pub fn Puzzle.most_stars(self, from: Standing) -> Stars { @outlook.most_stars(@goal, from) }
+
+// Where the word leads, if the line could then be finished with as many stars as it can now.
+pub fn Puzzle.starry_step(self, from: Standing, word: Word) -> Standing? {
+  to = from.after(try move_of(@goal, from.position, word))
+  if @most_stars(to) >= @most_stars(from) { to } else { none }
+}
+
+// The words that keep the stars within reach from here.
+pub fn Puzzle.starry_words(self, from: Standing) -> List<Word> {
+  @words.filter(word => @starry_step(from, word) is not none)
+}

@@ -33,17 +33,19 @@ pub type Round {
   claim every drop in @sky.drops {
     if drop is some(falling) { @line.puzzle.words.has(falling.word) }
   }
-  // Until the line is finished, a word that leads to a finished line is always in the air.
+  // Until the line is finished, a word that keeps its stars within reach is always in the air.
   claim @line.is_accepted() or has_hope(@line, @sky)
 
-// There's a word here, and some words could finish the line after it.
-pub spec fn is_helpful(line: Line, drop: Drop?) -> Bool {
+// There's a word here, and some words could finish the line after it, with as many stars as any
+// could now.
+pub spec fn is_starry(line: Line, drop: Drop?) -> Bool {
   drop is some(falling)
     and can_be_completed(line.puzzle.goal, line.puzzle.words, line.words + [falling.word])
+    and rules.keeps_stars(line.puzzle.goal, line.puzzle.words, line.words, falling.word)
 }
 
 pub spec fn has_hope(line: Line, sky: Sky) -> Bool {
-  any drop in sky.drops { is_helpful(line, drop) }
+  any drop in sky.drops { is_starry(line, drop) }
 }
 
 // The word that lands in the basket at the next tick.
@@ -176,7 +178,7 @@ pub fn Round.toss(edit self) {
   // back.
   claim is_unharmed(old self, self) and @outcome() == (old self).outcome()
 
-  // It replaces only the word in the top row, and only if nothing in the air would help.
+  // It replaces only the word in the top row, and only if nothing in the air keeps the stars.
   claim @sky.drops[1..] == (old @sky.drops)[1..]
   claim if has_hope(@line, old @sky) { @sky == old @sky }
 
@@ -190,14 +192,14 @@ pub fn Round.toss(edit self) {
   keep_hope_alive(@line, edit @sky, edit @rng)
 }
 
-// Drops a helpful word if there's none in the air. Call it whenever the line or the sky has
-// changed.
+// Drops a word that keeps the stars within reach, if there's none in the air. Call it whenever the
+// line or the sky has changed.
 fn keep_hope_alive(line: Line, edit sky: Sky, edit rng: Rng) {
   if line.is_accepted()
-      or sky.drops.any(drop => drop is some(falling) and line.welcomes(falling.word)) {
+      or sky.drops.any(drop => drop is some(falling) and line.keeps_stars(falling.word)) {
     return
   }
 
-  word = dropper.helpful(line, sky.words(), edit rng)
+  word = dropper.starry(line, sky.words(), edit rng)
   sky.release(word, edit rng)
 }

@@ -1,3 +1,4 @@
+import /test/referee
 import ./player { Aim, play_row, referee_of }
 import ./poems
 import ./wording
@@ -28,10 +29,24 @@ test "one press a row is enough to win under the most crowded sky, with no heart
   number = each(0..poems.all.size)
   var round = start(number, u64(number), crowding: 90)
   for _ in 0..300 {
-    if round.outcome() is :playing { player.play_row_slowly(edit round) }
+    if round.outcome() is :playing { player.play_row_slowly(edit round, player.is_helpful) }
   }
 
   expect round.outcome() is :won and round.hearts == max_hearts
+}
+
+// The referee is too slow to ask about every word in the air, so it only judges the result.
+test "one press a row is enough for three stars too, with no heart or license lost" {
+  number = each(0..poems.all.size)
+  var round = start(number, u64(number), crowding: 90)
+  for _ in 0..300 {
+    if round.outcome() is :playing {
+      player.play_row_slowly(edit round, (line, word) => line.keeps_stars(word))
+    }
+  }
+
+  expect round.outcome() is :won and referee.stars(round.line.words) == 3
+  expect round.hearts == max_hearts and round.licenses == max_licenses
 }
 
 test "bad catches lose the round, and then nothing moves" {
@@ -79,11 +94,15 @@ fn start_poem(opening: Str) -> Round {
   start(poems.all.find_where(poem => poem.lines[0].starts_with(opening)) else panic("no poem"), 1)
 }
 
+fn find(round: Round, spelling: Str) -> Word {
+  round.line.puzzle.words.first_where(word => word.spelling() == spelling)
+    else panic("no {spelling}")
+}
+
 // Lands each of these words in the basket, and returns what's said of the last.
 fn catch_words(edit round: Round, spellings: Str) -> Text {
   for spelling in spellings.words() {
-    word = round.line.puzzle.words.first_where(each => each.spelling() == spelling)
-      else panic("no {spelling}")
+    word = find(round, spelling)
     round.sky = Sky.new()
     round.sky.release(word, edit round.rng)
     for _ in 1..sky.rows { _ = round.sky.fall() }
@@ -152,9 +171,24 @@ test "a license doesn't change what a line scores" {
   expect round.outcome() is :won and round.line.points() == 232
 }
 
+test "a toss replaces the top row's word only if no word in the air keeps the stars" {
+  (in_air, is_replaced) = each(("walrus", true), ("llama", false), ("bubbly", false))
+  var round = start_poem("A keeper")
+  _ = catch_words(edit round, "so she tickled the walrus")
+  round.sky = Sky.new()
+  round.sky.release(find(round, in_air), edit round.rng)
+  _ = round.sky.fall()
+  round.sky.release(find(round, "with"), edit round.rng)
+
+  round.toss()
+  [lower, upper] = round.sky.words() else panic("there should be two words")
+  expect lower.spelling() == in_air and (upper.spelling() != "with") == is_replaced
+  expect player.is_starry(round.line, upper) == is_replaced
+}
+
 type Step = play(Aim) | toss | wait
 
-test "however it's played, a helpful word is in the air" (
+test "however it's played, a word that keeps the stars within reach is in the air" (
   number: u8,
   seed: u64,
   crowding: Percent,
@@ -169,7 +203,8 @@ test "however it's played, a helpful word is in the air" (
       :wait => round.tick()
     }
 
-    expect round.outcome() is :won
-      or round.sky.words().any(word => player.is_helpful(round.line, word))
+    expect round.outcome() is :won or round.sky.words().any(word => {
+      player.is_helpful(round.line, word) and player.is_starry(round.line, word)
+    })
   }
 }

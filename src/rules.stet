@@ -53,3 +53,17 @@ pub spec fn has_story_word(line: [Word]) -> Bool {
 pub spec fn stars_of(line: [Word]) -> Int {
   1 + (if opens_with_hero(line) { 1 } else { 0 }) + (if has_story_word(line) { 1 } else { 0 })
 }
+
+// Some words from the vocabulary, or none at all, would finish the line with at least these stars.
+pub spec fn can_earn(goal: Goal, vocabulary: [Word], line: [Word], stars: Int) -> Bool {
+  any rest: Ending {
+    completes(goal, vocabulary, line, rest.words) and stars_of(line + rest.words) >= stars
+  }
+}
+
+// Whatever the line could earn, it still could after this word.
+pub spec fn keeps_stars(goal: Goal, vocabulary: [Word], line: [Word], word: Word) -> Bool {
+  every stars in 1..=3 {
+    if can_earn(goal, vocabulary, line, stars) { can_earn(goal, vocabulary, line + [word], stars) }
+  }
+}

@@ -389,9 +389,11 @@ test "a word that puts a star out of reach is a good catch, and tossing it bring
   var kept = Table { ..Table(), app: game.app }
   expect not kept.catch_words("with").contains("out of reach")
   expect stars_in_reach(game.press(backspace)) == 3
+  round = game.app.game.round
+  expect round.sky.words().any(word => player.is_starry(round.line, word))
 }
 
-test "a story word bounces like any other, and the stars stay within reach" {
+test "a story word bounces like any other, and a loss shows an ending with the stars in reach" {
   var game = keepers_game()
   var screen = game.catch_words("so she llama")
   expect screen.contains("♥ ♥ ♥   Licenses 1") and stars_in_reach(screen) == 3
@@ -399,4 +401,10 @@ test "a story word bounces like any other, and the stars stay within reach" {
   screen = game.catch_words("tickled llama")
   expect screen.contains("♥ ♥ ·   Licenses 1") and stars_in_reach(screen) == 3
   expect screen.contains(`"LLAma" goes DUM da, not da DUM.`)
+
+  screen = game.finish_round(:catch_harmful)
+  expect shows_score(screen, 0) and stars_in_reach(screen) == 3
+  ending = screen.lines()[15].replace("│", "").trim().trim_suffix("!") + ""
+  expect ending.starts_with("So she tickled ")
+  expect ending.words().any(word => game.app.game.poem.story.words().has(word))
 }
