@@ -2,8 +2,11 @@
 import random { Rng }
 import ./grammar { Kind }
 import ./line { Line }
-import ./puzzle { Position }
+import ./outlook { Standing }
 import ./words { Word }
+
+// How often a story word is chosen if one would do, until the line has one.
+const story_percent = 25
 
 // Chooses a word that keeps the stars within reach. `in_air` is in landing order, here and below.
 pub fn starry(line: Line, in_air: [Word], edit rng: Rng) -> Word {
@@ -14,16 +17,18 @@ pub fn starry(line: Line, in_air: [Word], edit rng: Rng) -> Word {
     else panic("the line can't be finished")
 }
 
-// Chooses a word that may help or hinder.
+// Chooses a word that may help or hinder. These odds and the others here are tuned together, to the
+// figures in dropper.tests.
 pub fn mixed(line: Line, in_air: [Word], edit rng: Rng) -> Word {
   proved require not line.is_accepted()
   claim line.puzzle.words.has(result)
 
   candidates = match rng.below(100) {
-    0..=29 => line.puzzle.helpful_words(line.position)
+    0..=19 => line.puzzle.helpful_words(line.position)
     // A catch spoils most of the words in the air, so some are chosen to follow those ahead of
     // them.
-    30..=59 => line.puzzle.helpful_words(position_after_catches(line, in_air))
+    20..=34 => line.puzzle.helpful_words(standing_after_catches(line, in_air).position)
+    35..=59 => line.puzzle.starry_words(standing_after_catches(line, in_air))
     60..=79 => near_misses(line)
     else => line.puzzle.words
   }
@@ -31,17 +36,18 @@ pub fn mixed(line: Line, in_air: [Word], edit rng: Rng) -> Word {
   pick(candidates, line, in_air, edit rng) else starry(line, in_air, edit rng)
 }
 
-// Where the line would stand if the player caught each word that fits, short of finishing it.
-fn position_after_catches(line: Line, in_air: [Word]) -> Position {
-  var position = line.position
+// Where the line would stand if the player caught each word that keeps the stars, short of
+// finishing it.
+fn standing_after_catches(line: Line, in_air: [Word]) -> Standing {
+  var standing = line.standing()
   for word in in_air {
-    if line.puzzle.judge(position, word) is :fits(next)
-        and next.beat < line.puzzle.goal.pattern.size {
-      position = next
+    if line.puzzle.starry_step(standing, word) is some(next)
+        and next.position.beat < line.puzzle.goal.pattern.size {
+      standing = next
     }
   }
 
-  position
+  standing
 }
 
 // Words of the right kind that have the wrong beat or don't rhyme. A dead end is left out, because
@@ -53,22 +59,39 @@ fn near_misses(line: Line) -> List<Word> {
   })
 }
 
-// Each kind of word is as likely as another, or "the" would be lost among the nouns.
+// A kind is drawn before a word, or "the" would be lost among the nouns.
 fn pick(candidates: [Word], line: Line, in_air: [Word], edit rng: Rng) -> Word? {
   claim if result is some(word) { candidates.has(word) } else { candidates.is_empty() }
 
-  fresh = candidates.filter(word => not is_stale(word, line, in_air))
-  pool = if fresh.is_empty() { copy candidates } else { fresh }
+  var pool = prefer(candidates, word => not is_stale(word, line, in_air))
+  if not line.tally().has_story and rng.below(100) < story_percent {
+    pool = prefer(pool, word => word.is_story)
+  }
+
   kinds = Set.of(pool.map(word => drawn_as(word.kind))).keys()
-  kind = try rng.choice(kinds)
+  kind = try rng.choice(kinds.flat_map(each => List.filled(shares(each), each)))
   rng.choice(pool.filter(word => drawn_as(word.kind) == kind))
 }
 
-// With a share each, "seemed" and "looked" would crowd out the other verbs.
+// The words that pass the test, or all of them if none does.
+fn prefer(words: [Word], is_better: fn(Word) -> Bool) -> List<Word> {
+  better = words.filter(is_better)
+  if better.is_empty() { copy words } else { better }
+}
+
+// The five linking verbs are drawn as one kind.
 table drawn_as(kind: Kind) -> Kind {
-  :seeming      => :linking
-  :half_seeming => :half_linking
-  else          => kind
+  :half_linking or :seeming or :half_seeming => :linking
+  else                                       => kind
+}
+
+// Few kinds fit a weak beat, so with equal shares most lines would have "quite" or "seemed". The
+// hero's pronoun has only a chance or two to earn its star.
+table shares(kind: Kind) -> Size {
+  :degree  => 1
+  :linking => 2
+  :pronoun => 8
+  else     => 4
 }
 
 // A line may well need a small word twice.

@@ -1,19 +1,23 @@
+import /test/referee
+import ./player
 import ./poems
+import ./round { Round }
+import ./sky
 
 fn empty_line() -> Line {
   Line.start(poems.all[0].puzzle()) else panic("it can't be finished")
 }
 
-test "the five linking verbs get two shares between them, as each other kind of verb gets one" {
+test "the five linking verbs get half as much between them as each other kind of verb gets" {
   line = empty_line()
-  verbs = line.puzzle.words.filter(word => word.kind.part is :verb)
+  verbs = line.puzzle.words.filter(word => word.kind.part is :verb and not word.is_story)
   var rng = random.new(1), linking = 0
   for _ in 0..1000 {
     word = pick(verbs, line, [], edit rng) else panic("there are no verbs")
     if "became felt looked seemed turned".words().has(word.spelling()) { linking += 1 }
   }
 
-  expect 350 <= linking <= 450
+  expect 110 <= linking <= 175
 }
 
 test "a near miss is the right kind of word" {
@@ -21,4 +25,71 @@ test "a near miss is the right kind of word" {
 
   // Both are off the beat, but only an adjective can begin a line.
   expect spellings.has("purple") and not spellings.has("tickled")
+}
+
+// A hazard is a word that wouldn't fit when it lands.
+type Play { words: List<Word>, rows: Int, hazards: Int }
+
+// Plays each poem 20 times under the first poem's sky. The rows include the game's head start.
+fn play_all(wants: fn(Line, Word) -> Bool) -> List<Play> {
+  var plays = List<Play>()
+  for poem in poems.all {
+    line = Line.start(poem.puzzle()) else panic("it can't be finished")
+    for _ in 0..20 {
+      var round = Round(line, 25, u64(plays.size)), rows = 0, hazards = 0
+      while round.outcome() is :playing {
+        if round.sky.drops[sky.rows - 1] is some(drop) {
+          if not round.line.welcomes(drop.word) { hazards += 1 }
+          for step in player.moves_to(round, wants(round.line, drop.word)) { round.steer(step) }
+        }
+
+        round.tick()
+        rows += 1
+      }
+
+      expect round.hearts == 3 and round.licenses == 2
+      plays.push(Play { words: round.line.words, rows, hazards })
+    }
+  }
+
+  plays
+}
+
+fn count_with(plays: [Play], spellings: Str) -> Int {
+  plays.count(play => play.words.any(word => spellings.words().has(word.spelling())))
+}
+
+test "a player who takes every word that fits gets good lines, among as many hazards as before" {
+  plays = play_all((line, word) => line.welcomes(word))
+  best = plays.filter(play => referee.stars(play.words) == 3)
+  expect plays.size <= 3 * best.size <= 2 * plays.size
+  for lines in [plays, best] {
+    expect 10 * count_with(lines, "most quite") <= lines.size
+    expect 5 * count_with(lines, "seemed looked turned felt became") <= lines.size
+  }
+
+  // Before there were stars, this player met 23 in 100 rows.
+  expect 21 <= 100 * plays.sum(play => play.hazards) / plays.sum(play => play.rows) <= 25
+}
+
+test "a player who holds out for three stars gets them, in a median of 40 rows at most" {
+  plays = play_all((line, word) => line.keeps_stars(word))
+  expect plays.all(play => referee.stars(play.words) == 3)
+  expect plays.map(play => play.rows).sorted()[plays.size / 2] <= 40
+}
+
+test "every story word falls, where it would keep three stars within reach" {
+  start = Line.start(each(poems.all).puzzle()) else panic("it can't be finished")
+  var unseen = start.puzzle.words.filter(word => word.is_story), rng = random.new(1)
+  for _ in 0..1000 {
+    if unseen.is_empty() { break }
+    var line = copy start
+    while not line.is_accepted() {
+      word = starry(line, [], edit rng)
+      unseen.retain(each => each != word)
+      expect line.add(word) is none
+    }
+  }
+
+  expect unseen == []
 }

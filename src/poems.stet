@@ -62,7 +62,7 @@ pub const all: List<Poem> = [
       "When the neighbors complained,",
       "He looked terribly pained,",
     ],
-    story: "practiced night complained pained lunar tooted din musical tune",
+    story: "practiced night complained pained lunar tooted din musical stars",
   },
   Poem {
     hero: :woman,

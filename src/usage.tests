@@ -48,8 +48,8 @@ fn words_used_as(kind: Kind) -> Str {
       chimpanzees confetti crayons cream crumbs crumpets debris dentures despair disdain ducks
       dumplings dungarees eels eyebrows feathers flair fleas galoshes gasoline gears glee glue
       goggles goo gums icing keys knees macaroni owls pajamas peas pickles potatoes rain ravioli
-      rent sand sausages settees shoelaces skis slippers socks spaghetti sparks tadpoles teeth trees
-      trousers underpants vermicelli voters whiskers
+      rent sand sausages settees shoelaces skis slippers socks spaghetti sparks stars tadpoles teeth
+      trees trousers underpants vermicelli voters whiskers
       """
     // Both "He found a _" and "He found _"
     :substance => """

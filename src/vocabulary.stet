@@ -199,7 +199,7 @@ fn reserved_for_stories(kind: Kind) -> Str {
       WIZ-ard mi-RAGE
       """
     :plural => """
-      BELLS CREAM CRUMBS DUCKS GEARS GUMS OWLS RENT SAND SPARKS TEETH AR-mor BUB-bles CAR-rots
+      BELLS CREAM CRUMBS DUCKS GEARS GUMS OWLS RENT SAND SPARKS STARS TEETH AR-mor BUB-bles CAR-rots
       CRAY-ons CRUM-pets DEN-tures FEATH-ers GOG-gles IC-ing TAD-poles VOT-ers SHOE-lac-es
       """
     :substance => "DOUGH SOAP TREAS-ure"
