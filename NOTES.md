@@ -2,8 +2,8 @@
 
 ## Open questions about the spec
 - **Should "llama's" or "she'd" earn a star in a line that's reworded by hand?** Stars go by whole
-  words, so they don't. An apostrophe inside a word leaves it one word, and any other punctuation
-  separates words, so "llama-like" does earn one.
+  words, so they don't. An apostrophe is dropped, and any other punctuation separates words, so
+  "llama-like" does earn one.
 
 ## Rules that must always hold
 1. My line is accepted only if its stored stresses fill the pattern exactly, its last word rhymes,

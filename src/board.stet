@@ -132,7 +132,7 @@ fn draw_setting(edit frame: Frame, game: Game, news: Run?) {
 fn draw_unfinished_line(edit frame: Frame, line: Line) {
   frame.put_row(poem_left, poem_top + 4, wording.last_line(line))
   center(edit frame, sky_top - 1, [
-    say(" {wording.rating(line.stars_in_reach())} within reach ", bold),
+    say(" {wording.star_row(line.stars_in_reach())} within reach ", bold),
   ])
 }
 

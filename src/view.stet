@@ -3,7 +3,8 @@ import extra/term_ui as ui
 import ./app { App, Mode }
 import ./board
 import ./collection { Limerick }
-import ./wording { bad, bold, faint }
+import ./rating
+import ./wording { bad, bold, faint, say, star_row }
 
 // This runs again after every key or timer, so change the state only inside a handler.
 pub fn show(edit app: App) {
@@ -85,7 +86,13 @@ fn browse(edit app: App) {
 
 fn show_limerick(number: Int, limerick: Limerick) {
   ui.column(() => {
-    ui.label("No. {number}, {limerick.points} points", style: faint)
+    ui.styled_text(
+      runs: [
+        say("No. {number}, {limerick.points} points  ", faint),
+        say(star_row(rating.stars_of(limerick))),
+      ],
+      wraps: false,
+    )
     [first, second, third, fourth, last] = limerick.lines
     ui.text("{first}\n{second}\n  {third}\n  {fourth}")
     ui.label(last, style: bold)

@@ -408,3 +408,25 @@ test "a story word bounces like any other, and a loss shows an ending with the s
   expect ending.starts_with("So she tickled ")
   expect ending.words().any(word => game.app.game.poem.story.words().has(word))
 }
+
+fn keepers_limerick(ending: Str, points: Size) -> Limerick {
+  poem = poems.all.first_where(each => each.lines[0].starts_with("A keeper")) else panic("no poem")
+  [first, second, third, fourth] = poem.lines
+  Limerick { lines: [first, second, third, fourth, ending], points }
+}
+
+fn older_limericks() -> List<Limerick> {
+  [
+    keepers_limerick("She politely adopted a gnu!", 132),
+    keepers_limerick("So a penguin adopted a gnu!", 113),
+  ]
+}
+
+test "the collection shows each limerick's stars beside its points" {
+  var stray = keepers_limerick("So she tickled the llama with glue!", 128)
+  stray.lines[0] = "A keeper who slept at the zoo"
+  var game = keepers_game(older_limericks() + [stray])
+  screen = game.press("c")
+  expect screen.contains("No. 1, 132 points  ★★☆") and screen.contains("No. 2, 113 points  ★☆☆")
+  expect screen.contains("No. 3, 128 points  ☆☆☆") and screen.contains("who slept")
+}

@@ -81,7 +81,7 @@ pub fn hint(line: Line) -> List<Run> {
 }
 
 // Such as "★★☆" for two.
-pub fn rating(stars: Stars) -> Text { "★".repeat(stars) + "☆".repeat(max_stars - stars) }
+pub fn star_row(stars: Stars) -> Text { "★".repeat(stars) + "☆".repeat(max_stars - stars) }
 
 // A row for each star, which says what it's for and whether a finished line has earned it.
 pub fn awards(tally: Tally) -> [Run; 3] {
