@@ -1,4 +1,5 @@
 // Which screen is up, and what the player can do there. It knows nothing about the terminal.
+import ./bests { Bests }
 import ./collection { Collection, Limerick }
 import ./game { Game }
 import ./sky { Direction }
@@ -13,6 +14,7 @@ pub type App {
   pub readonly rows_fallen: Int = 0,
   // It includes those that aren't saved yet.
   pub readonly collection: Frozen<Collection>,
+  pub readonly bests: Bests,
   pub readonly unsaved: List<Limerick> = [],
   // Why the last save failed, if it did.
   pub readonly save_problem: Text? = none,
@@ -36,7 +38,7 @@ pub type App {
 pub fn App.new(seed: u64, take collection: Collection) -> App {
   claim result.collection == collection
 
-  App { game: Game(seed), collection: Frozen.of(collection) }
+  App { game: Game(seed), bests: Bests(collection), collection: Frozen.of(collection) }
 }
 
 // Does whatever comes next: starts, pauses, resumes or turns to a new poem.
@@ -102,6 +104,7 @@ pub fn App.tick(edit self) {
   if @game.round.outcome() is :won {
     limerick = @game.limerick()
     @collection.edit_value(collection => collection.add([limerick]))
+    @bests.consider(limerick)
     @unsaved.push(limerick)
   }
 }
@@ -110,6 +113,8 @@ pub fn App.tick(edit self) {
 pub fn App.note_saved(edit self, take latest: Collection) {
   proved require latest.has_all(@collection.limericks)
 
+  // They differ only if something else has changed the file.
+  if latest.limericks != @collection.limericks { @bests = Bests(latest) }
   (@collection, @unsaved, @save_problem) = (Frozen.of(latest), [], none)
 }
 

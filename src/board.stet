@@ -1,6 +1,8 @@
 // Draws the screens of the game. Each is laid out for the smallest terminal that's supported.
+import unicode
 import extra/tui { Frame, Run }
 import ./app { App }
+import ./bests { Best }
 import ./game { Game }
 import ./line { Line }
 import ./round { Round, max_hearts }
@@ -23,7 +25,10 @@ pub fn draw(app: App) -> Frame {
   var frame = Frame.new((columns, rows))
   match app.mode {
     :title => draw_title(edit frame)
-    :ready => draw_play(edit frame, app.game, say("Read the poem, and then press Space.", bold))
+    :ready => {
+      draw_play(edit frame, app.game, say("Read the poem, and then press Space.", bold))
+      if app.bests.ending_for(app.game.poem) is some(best) { draw_best(edit frame, best) }
+    }
     :paused => draw_play(edit frame, app.game, say("Paused. Press Space to go on.", bold))
     :running => draw_play(edit frame, app.game, latest_news(app.game.round))
     :round_over => draw_result(edit frame, app.game, app.save_problem)
@@ -134,6 +139,20 @@ fn draw_unfinished_line(edit frame: Frame, line: Line) {
   center(edit frame, sky_top - 1, [
     say(" {wording.star_row(line.stars_in_reach())} within reach ", bold),
   ])
+}
+
+// It goes low in the sky, where no word has fallen before a poem starts.
+fn draw_best(edit frame: Frame, best: Best) {
+  center(edit frame, sky_top + 8, [
+    say("Your best ending: ", faint),
+    say("{wording.star_row(best.stars)} {best.points} points"),
+  ])
+
+  // One that's been reworded by hand could be any text, so it gets a frame of its own.
+  var strip = Frame.new((sky.columns, 1))
+  shown = unicode.truncate(best.line, sky.columns)
+  strip.put((sky.columns - unicode.display_width(shown)) / 2, 0, shown, bold)
+  frame.put_frame(sky_left, sky_top + 9, strip)
 }
 
 fn draw_basket(edit frame: Frame, round: Round) {

@@ -3,6 +3,7 @@ import extra/term_ui as ui
 import ./app { App, Mode }
 import ./board
 import ./collection { Limerick }
+import ./poems
 import ./rating
 import ./wording { bad, bold, faint, say, star_row }
 
@@ -63,8 +64,9 @@ fn play(edit app: App) {
 
 fn browse(edit app: App) {
   count = app.collection.limericks.size
+  mastered = "{app.bests.mastered()} of {poems.all.size} poems"
   ui.panel(
-    "Your collection: {count.with_noun("limerick", "limericks")}",
+    "Your collection: {count.with_noun("limerick", "limericks")}, with three stars for {mastered}",
     height: :fill,
     padding: (2, 1),
     () => {

@@ -1,4 +1,5 @@
 // A Session runs the view with no terminal.
+import unicode
 import ./collection { Collection }
 import ./player { Aim }
 import ./poems
@@ -429,4 +430,68 @@ test "the collection shows each limerick's stars beside its points" {
   screen = game.press("c")
   expect screen.contains("No. 1, 132 points  ★★☆") and screen.contains("No. 2, 113 points  ★☆☆")
   expect screen.contains("No. 3, 128 points  ☆☆☆") and screen.contains("who slept")
+}
+
+fn shows_best(screen: Str, ending: Str, summary: Str) -> Bool {
+  screen.lines()[16].contains("Your best ending: {summary}") and screen.lines()[17].contains(ending)
+}
+
+// Loses each poem, until the keeper's is waiting to start again.
+fn Table.return_to_keeper(edit self) -> Text {
+  loop {
+    screen = @press(" ")
+    if screen.contains("A keeper") { return screen }
+    expect not screen.contains("Your best ending")
+    _ = @press(" ")
+    while @app.mode is :running {
+      for direction in player.moves(@app.game.round, :catch_harmful) { @app.steer(direction) }
+      @app.tick()
+    }
+  }
+}
+
+test "the best ending is shown only before a poem starts, and hides no word" {
+  expect not keepers_game().press("").contains("Your best ending")
+
+  var game = keepers_game(older_limericks())
+  screen = game.press("")
+  expect shows_best(screen, "She politely adopted a gnu!", "★★☆ 132 points")
+  expect game.app.game.round.sky.drops[8..].all(drop => drop is none)
+  expect game.press("c").contains("0 of 18")
+  expect not game.press(each("c ", "c  ")).contains("Your best ending")
+}
+
+test "finishing an older line again earns its bonus, and adds no second copy" {
+  var game = keepers_game(older_limericks())
+  expect shows_score(game.catch_words("she politely adopted a gnu"), 232)
+  expect game.app.collection.limericks == older_limericks()
+}
+
+test "an ending with more stars becomes the best, though it has fewer points" {
+  var game = keepers_game(older_limericks())
+  _ = game.catch_words("so she tickled the llama with glue")
+  expect game.press("c").contains("1 of 18")
+  _ = game.press("c")
+  expect shows_best(
+    game.return_to_keeper(),
+    "So she tickled the llama with glue!",
+    "★★★ 128 points",
+  )
+}
+
+test "an ending that a save finds in the file counts too" {
+  var game = keepers_game(older_limericks())
+  reworded = keepers_limerick("SHE hugged the Llama, too!", 5)
+  game.app.note_saved(Collection { limericks: [reworded] + older_limericks() })
+  expect shows_best(game.press(""), "SHE hugged the Llama, too!", "★★★ 5 points")
+  expect game.press("c").contains("1 of 18")
+}
+
+test "a best ending of any length stays between the sky's walls" {
+  ending = each("llama ", "\t\n\x1b[31m", "駱駝").repeat(50)
+  var game = keepers_game([keepers_limerick(ending, 1 << 56)])
+  for row in game.press("").lines()[16..18] {
+    expect row.starts_with("      │") and row.trim().ends_with("│")
+    expect unicode.display_width(row.trim()) == sky.columns + 2
+  }
 }
