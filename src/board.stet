@@ -1,12 +1,13 @@
 // Draws the screens of the game. Each is laid out for the smallest terminal that's supported.
 import unicode
-import extra/tui { Frame, Run }
+import extra/tui { Frame, Run, Style }
 import ./app { App }
 import ./bests { Best }
 import ./game { Game }
 import ./line { Line }
 import ./round { Round, max_hearts }
 import ./sky
+import ./stars { star_bonus }
 import ./wording { bad, bold, faint, good, plain, rhyming, say, style_of }
 
 pub const columns = 80
@@ -51,8 +52,8 @@ fn draw_title(edit frame: Frame) {
   center(edit frame, 6, [
     say("Four lines of a limerick are written. Catch words to make the fifth."),
   ])
-  frame.put(20, 8, "da   DUM da    da DUM  da    da  DUM", faint)
-  frame.put_row(20, 9, [
+  frame.put(20, 7, "da   DUM da    da DUM  da    da  DUM", faint)
+  frame.put_row(20, 8, [
     say("and  ", style_of(:conjunction)),
     say("GALloped    ", style_of(:verb)),
     say("aWAY  ", style_of(:adverb)),
@@ -62,19 +63,25 @@ fn draw_title(edit frame: Frame) {
   ])
 
   for at, text in [
-    "Capitals are strong beats, and small letters are weak ones.",
-    "Each word has to fit the grammar and the beat, and leave room",
-    "for the rhyme. Missing the beat or the rhyme costs a heart.",
-    "Each poem gives you two poetic licenses. Any other bad catch",
-    "costs one of those, or a heart once they're gone.",
+    "Capitals are strong beats, and small letters are weak ones. Each word has",
+    "to fit the grammar and the beat, and leave room for the rhyme. Missing the",
+    "beat or the rhyme costs a heart. Each poem gives you two poetic licenses.",
+    "Any other bad catch costs one of those, or a heart once they're gone.",
     "Long words score more, but they're harder to get around.",
+    `A finished line earns a star ★, another if "he" or "she" is its first or`,
   ] {
-    frame.put(10, 11 + at, text, plain)
+    frame.put(3, 10 + at, text, plain)
   }
 
-  frame.put_row(10, 18, [say("← →        ", bold), say("run (or a and d)")])
-  frame.put_row(10, 19, [say("↓          ", bold), say("hurry the words down (or s)")])
-  frame.put_row(10, 20, [say("Backspace  ", bold), say("toss out your last word")])
+  frame.put_row(3, 16, [
+    say("second word, and another for a "),
+    say("story word", Style { reverse: true }),
+    say(". Each extra star scores {star_bonus}."),
+  ])
+
+  frame.put_row(3, 18, [say("← →        ", bold), say("run (or a and d)")])
+  frame.put_row(3, 19, [say("↓          ", bold), say("hurry the words down (or s)")])
+  frame.put_row(3, 20, [say("Backspace  ", bold), say("toss out your last word")])
   center(edit frame, 22, [say("Press Space to begin.", good)])
 }
 

@@ -156,6 +156,14 @@ test "the title explains licenses, and they're shown by the hearts as they're sp
   expect game.press(" ").contains("♥ ♥ ♥   Licenses 2")
 }
 
+test "the title explains stars, and shows how a story word is marked" {
+  var game = Table()
+  screen = game.press("")
+  expect screen.contains(`earns a star ★, another if "he" or "she" is its first or`)
+  expect screen.contains("second word, and another for a story word. Each extra star scores 100.")
+  expect game.marked_words(0, board.rows) == ["story word"]
+}
+
 test "a terminal that's too small pauses the game" {
   var game = Table()
   _ = game.press("  ")
