@@ -143,9 +143,8 @@ fn draw_setting(edit frame: Frame, game: Game, news: Run?) {
 // The stars that are within reach go just below it, on the roof of the sky.
 fn draw_unfinished_line(edit frame: Frame, line: Line) {
   frame.put_row(poem_left, poem_top + 4, wording.last_line(line))
-  center(edit frame, sky_top - 1, [
-    say(" {wording.star_row(line.stars_in_reach())} within reach ", bold),
-  ])
+  label = " {wording.star_row(line.stars_in_reach())} within reach "
+  frame.put((columns - label.char_count()) / 2, sky_top - 1, label, bold)
 }
 
 // It goes low in the sky, where no word has fallen before a poem starts.

@@ -372,7 +372,7 @@ test "the result says which stars were earned, and what they add" {
 
 fn stars_in_reach(screen: Str) -> Int {
   roof = screen.lines()[7]
-  expect roof.contains("within reach") and roof.count("★") + roof.count("☆") == 3
+  expect roof.contains(" within reach ") and roof.count("★") + roof.count("☆") == 3
   roof.count("★")
 }
 
