@@ -5,44 +5,54 @@ import ./collection { Limerick }
 import ./poems { Poem }
 import ./stars { Merit, Stars, Tally, names_hero }
 
-// The words of a line, with no capitals or punctuation. An apostrophe doesn't split a word.
-fn plain_words(line: Str) -> List<Text> {
-  var found = List<Text>(), word = ""
+// The words of a line, with no capitals or punctuation, and one space between each and the next. An
+// apostrophe doesn't split a word.
+fn plain(line: Str) -> Text {
+  var found = Text(), has_gap = false
+  found.reserve(line.size)
   for character in line.chars {
     if character is '\'' | '’' { continue }
-    if not (character.is_space() or unicode.is_punctuation_or_symbol(character)) {
-      word.push_char(unicode.lower_char(character))
-    } else if not word.is_empty() {
-      found.push(replace(edit word, ""))
+    if not is_in_word(character) {
+      has_gap = not found.is_empty()
+      continue
     }
+
+    if has_gap { found.push(' ') }
+    has_gap = false
+    found.push_char(unicode.lower_char(character))
   }
 
-  if not word.is_empty() { found.push(word) }
   found
 }
 
-// Each poem's place in poems.all, by the plain words of its first line.
-const openings: Map<List<Text>, Size> =
-  Map.of_pairs(List.filled_by(poems.all.size, at => (plain_words(poems.all[at].lines[0]), at)))
+fn is_in_word(character: Char) -> Bool {
+  character is 'a'..='z' | 'A'..='Z'
+    or not (character.is_space() or unicode.is_punctuation_or_symbol(character))
+}
+
+// Each poem's place in poems.all, by its plain first line.
+const openings: Map<Text, Size> =
+  Map.of_pairs(List.filled_by(poems.all.size, at => (plain(poems.all[at].lines[0]), at)))
+
+const plain_poems: List<List<Text>> = poems.all.map(poem => poem.lines[..].map(line => plain(line)))
 
 // The poem that its first four lines are.
 pub fn poem_of(limerick: Limerick) -> read Poem? {
-  // This only saves time.
-  if poems.all.first_where(poem => poem.lines[..] == limerick.lines[..4]) is some(poem) {
-    return poem
-  }
-
-  poem = poems.all[try openings.get(plain_words(limerick.lines[0]))]
+  number = try openings.get(plain(limerick.lines[0]))
   for at in 1..4 {
-    if plain_words(limerick.lines[at]) != plain_words(poem.lines[at]) { return none }
+    // Most lines are as the game wrote them, and it's quicker to see that.
+    line = limerick.lines[at]
+    if line != poems.all[number].lines[at] and plain(line) != plain_poems[number][at] {
+      return none
+    }
   }
 
-  poem
+  poems.all[number]
 }
 
 pub fn stars_of_ending(poem: Poem, last_line: Str) -> Stars {
   var tally = Tally {}
-  for word in plain_words(last_line) {
+  for word in plain(last_line).words() {
     tally = tally.after(Merit { is_hero: names_hero(word), is_story: poem.story.words().has(word) })
   }
 

@@ -5,12 +5,13 @@ import json
 import net
 import settings
 import extra/tui
-import /src/collection { Collection }
+import /src/collection { Collection, Limerick }
+import /src/poems
 import ./bot
 import ./pty { wait_for }
 
 const file: Path = "home/.local/share/lastline/collection.json"
-const large_size = 50_000
+const large_size = 100_000
 
 fn finish_limerick(terminal: net.Conn, edit pane: tui.Pane) {
   _ = wait_for(terminal, edit pane, shown => shown.contains("Press Space to begin"))
@@ -28,13 +29,16 @@ fn finish_limerick(terminal: net.Conn, edit pane: tui.Pane) {
 }
 
 // Finishes one limerick, looks at the collection and quits. Returns what's then saved.
-fn play(expected_size: Size) -> Collection {
+fn play(expected_size: Size, expected_text: Str) -> Collection {
   program = settings.program("PROGRAM") else panic("PROGRAM isn't set")
   pty.run(program, terminal => {
     var pane = tui.Pane.new(80, 24, 0)
     finish_limerick(terminal, edit pane)
     terminal.add("c".bytes)
-    _ = wait_for(terminal, edit pane, shown => shown.contains("No. {expected_size},"))
+    _ = wait_for(terminal, edit pane, shown => {
+      shown.contains("No. {expected_size},") and shown.contains(expected_text)
+    })
+
     terminal.add("q".bytes)
   })
 
@@ -43,10 +47,19 @@ fn play(expected_size: Size) -> Collection {
   saved
 }
 
+// Its fourth line is in capitals, so that its poem is found the slow way.
+fn starry_limerick(number: Size) -> Limerick {
+  poem = poems.all[number % poems.all.size]
+  [first, second, third, fourth] = poem.lines
+  ending = "So she {poem.story.words().list()[..4].join(" ")}!"
+  Limerick { lines: [first, second, third, fourth.upper_ascii(), ending], points: 10_000 + number }
+}
+
 fn main() {
   io.make_folders("home")
-  first = play(1).limericks[0]
-  limericks = List.filled_by(large_size, at => collection.Limerick { ..first, points: 10_000 + at })
+  _ = play(1, "of 18 poems")
+  limericks = List.filled_by(large_size, at => starry_limerick(at))
   io.save(file, json.encode(Collection { limericks }))
-  if play(large_size + 1).limericks[..large_size] != limericks { panic("the collection changed") }
+  saved = play(large_size + 1, "18 of 18 poems")
+  if saved.limericks[..large_size] != limericks { panic("the collection changed") }
 }
