@@ -12,6 +12,7 @@ const story_percent = 25
 pub fn starry(line: Line, in_air: [Word], edit rng: Rng) -> Word {
   proved require not line.is_accepted()
   claim line.puzzle.words.has(result) and line.keeps_stars(result)
+  claim never panics
 
   pick(line.puzzle.starry_words(line.standing()), line, in_air, edit rng)
     else panic("the line can't be finished")
@@ -69,7 +70,7 @@ fn pick(candidates: [Word], line: Line, in_air: [Word], edit rng: Rng) -> Word? 
   }
 
   kinds = Set.of(pool.map(word => drawn_as(word.kind))).keys()
-  kind = try rng.choice(kinds.flat_map(each => List.filled(shares(each), each)))
+  kind = try rng.choice(lots(kinds))
   rng.choice(pool.filter(word => drawn_as(word.kind) == kind))
 }
 
@@ -77,6 +78,15 @@ fn pick(candidates: [Word], line: Line, in_air: [Word], edit rng: Rng) -> Word? 
 fn prefer(words: [Word], is_better: fn(Word) -> Bool) -> List<Word> {
   better = words.filter(is_better)
   if better.is_empty() { copy words } else { better }
+}
+
+// Each of the kinds, as many times as it has shares.
+fn lots(kinds: [Kind]) -> List<Kind> {
+  claim every kind: Kind { result.has(kind) == kinds.has(kind) }
+
+  var found = List<Kind>()
+  for kind in kinds { found.grow_by(shares(kind), kind) }
+  found
 }
 
 // The five linking verbs are drawn as one kind.

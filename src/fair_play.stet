@@ -1,27 +1,32 @@
 // A proof that every round can be won. It plays the real round as a careful player would, by
 // steering and waiting. The game never runs this code.
 import ./round { Round, is_starry, is_unharmed }
+import ./rules
 import ./sky { Direction, rows }
 
-// Wherever play has got to, steering is enough to win from there, with no heart or license lost.
+// Wherever play has got to, steering is enough to win from there, with no heart or license lost,
+// and with all the stars that were within reach.
 pub fn win(edit round: Round) {
   require round.outcome() is :playing
   claim round.outcome() is :won and is_unharmed(old round, round)
+  claim rules.stars_of(round.line.words) >= (old round).line.stars_in_reach()
   claim never panics
   claim terminates
 
   while round.outcome() is :playing {
+    invariant round.line.stars_in_reach() >= (old round).line.stars_in_reach()
     decreases round.line.puzzle.goal.pattern.size - round.line.position.beat
 
     catch_next_word(edit round)
   }
 }
 
-// The loop has one tick for each row, so nobody has to wait longer for a helpful word than it takes
+// The loop has one tick for each row, so nobody has to wait longer for a word than it takes
 // to cross the sky.
 fn catch_next_word(edit round: Round) {
   require round.outcome() is :playing
   claim round.line.position.beat > old round.line.position.beat
+  claim round.line.stars_in_reach() >= (old round).line.stars_in_reach()
   claim is_unharmed(old round, round) and identical(round.line.puzzle, old round.line.puzzle)
 
   for waited in 0..rows {

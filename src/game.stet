@@ -5,6 +5,7 @@ import ./dropper
 import ./line { Line }
 import ./poems { Poem }
 import ./round { Percent, Round }
+import ./rules
 import ./sky { Direction }
 
 // The sky begins partly filled, so that the first word isn't long in coming.
@@ -82,11 +83,13 @@ pub fn Game.limerick(self) -> Limerick {
 // One way to finish the line so far with all the stars in reach, to show to a player who has lost
 // it.
 pub fn Game.possible_ending(self) -> Line {
-  claim result.is_accepted()
+  claim result.is_accepted() and rules.stars_of(result.words) >= @round.line.stars_in_reach()
 
   // With a copy of the generator, it's the same each time it's asked for.
   var line = copy @round.line, rng = copy @rng
   while not line.is_accepted() {
+    invariant line.stars_in_reach() >= @round.line.stars_in_reach()
+
     word = dropper.starry(line, [], edit rng)
     if line.add(word) is not none { panic("a helpful word was refused") }
   }

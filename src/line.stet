@@ -2,7 +2,7 @@
 import ./outlook { Standing }
 import ./progress { stands_at }
 import ./puzzle { Position, Puzzle, Refusal, reaches_end }
-import ./rules { can_be_completed, is_last_line, keeps_the_verse }
+import ./rules { can_be_completed, can_earn, is_last_line, keeps_the_verse }
 import ./stars { Stars, Tally, merit_of, star_bonus }
 import ./words { Word }
 
@@ -112,11 +112,51 @@ pub fn Line.tally(self) -> Tally {
 pub fn Line.standing(self) -> Standing { Standing { position: @position, tally: @tally() } }
 
 // The most stars that it could still be finished with.
-pub fn Line.stars_in_reach(self) -> Stars { @puzzle.most_stars(@standing()) }
+pub fn Line.stars_in_reach(self) -> Stars {
+  claim result >= 1
+  claim every stars in 1..=3 {
+    (result >= stars) == can_earn(@puzzle.goal, @puzzle.words, @words, stars)
+  }
+
+  claim if is_last_line(@puzzle.goal, @words) { result == rules.stars_of(@words) }
+
+  standing = @standing()
+  proof never_stuck(self)
+  prove every stars in 1..=3 {
+    outlook.reaches_stars(@puzzle.goal, @puzzle.words, standing, stars)
+      == can_earn(@puzzle.goal, @puzzle.words, @words, stars)
+  } by {
+    progress.reaching_stars_is_exact(@puzzle.goal, @puzzle.words, @words, standing, stars)
+  }
+
+  @puzzle.most_stars(standing)
+}
 
 // Whether the word, if it came next, would keep that many stars within reach.
 pub fn Line.keeps_stars(self, word: Word) -> Bool {
-  @puzzle.starry_step(@standing(), word) is not none
+  claim result == rules.keeps_stars(@puzzle.goal, @puzzle.words, @words, word)
+  claim if result {
+    can_be_completed(@puzzle.goal, @puzzle.words, @words + [word])
+  }
+
+  standing = @standing()
+  proof never_stuck(self)
+  prove every stars in 1..=3 {
+    outlook.reaches_stars(@puzzle.goal, @puzzle.words, standing, stars)
+      == can_earn(@puzzle.goal, @puzzle.words, @words, stars)
+  } by {
+    progress.reaching_stars_is_exact(@puzzle.goal, @puzzle.words, @words, standing, stars)
+  }
+
+  prove every stars in 1..=3 {
+    (outlook.move_of(@puzzle.goal, @position, word) is some(move)
+        and outlook.reaches_stars(@puzzle.goal, @puzzle.words, standing.after(move), stars))
+      == can_earn(@puzzle.goal, @puzzle.words, @words + [word], stars)
+  } by {
+    progress.stars_ahead_are_exact(@puzzle.goal, @puzzle.words, @words, standing, word, stars)
+  }
+
+  @puzzle.starry_step(standing, word) is not none
 }
 
 // What its stars add to the game's score.

@@ -1,8 +1,11 @@
 // Proofs that judging a word by the line's position gives the same answers as rules.stet, which
 // looks at the whole line.
+import ./outlook { Standing, move_of, reaches_stars }
 import ./puzzle { Goal, Position, reaches_end }
-import ./rules { Ending, beats, can_be_completed, completes, is_last_line, parse }
-import ./stars { Tally }
+import ./rules {
+  Ending, beats, can_be_completed, can_earn, completes, is_last_line, parse, stars_of,
+}
+import ./stars { Tally, merit_of }
 import ./words { Word }
 
 // The position describes these words, and they only fill the pattern if they finish the line.
@@ -135,4 +138,111 @@ pub proof fn beginning_can_be_completed(goal: Goal, vocabulary: [Word], line: [W
       completes(goal, vocabulary, line[..size], Ending { words: line[size..] + rest.words }.words)
     }
   }
+}
+
+pub spec fn describes(goal: Goal, line: [Word], standing: Standing) -> Bool {
+  stands_at(goal, line, standing.position) and tallies(line, standing.tally)
+}
+
+pub proof fn tally_follows(line: [Word], tally: Tally, word: Word) {
+  require tallies(line, tally)
+  claim tallies(line + [word], tally.after(merit_of(word)))
+}
+
+// The outlook never promises a star that can't be earned.
+proof fn reached_stars_are_earned(
+  goal: Goal,
+  vocabulary: [Word],
+  line: [Word],
+  from: Standing,
+  stars: Int,
+) {
+  require describes(goal, line, from), reaches_stars(goal, vocabulary, from, stars)
+  claim can_earn(goal, vocabulary, line, stars)
+  decreases goal.pattern.size - from.position.beat
+
+  if from.position.beat == goal.pattern.size {
+    prove completes(goal, vocabulary, line, Ending { words: [] }.words)
+  } else {
+    word = vocabulary.first_where(
+      each => move_of(goal, from.position, each) is some(next)
+        and reaches_stars(goal, vocabulary, from.after(next), stars)
+    ) else return
+    move = move_of(goal, from.position, word) else return
+    tally_follows(line, from.tally, word)
+    reached_stars_are_earned(goal, vocabulary, line + [word], from.after(move), stars)
+    prove every rest: Ending {
+      if completes(goal, vocabulary, line + [word], rest.words) {
+        longer = Ending { words: [word] + rest.words }
+        completes(goal, vocabulary, line, longer.words)
+          and line + longer.words == line + [word] + rest.words
+      }
+    }
+  }
+}
+
+// The outlook never misses a star that can be earned.
+proof fn earned_stars_are_reached(
+  goal: Goal,
+  vocabulary: [Word],
+  line: [Word],
+  from: Standing,
+  rest: [Word],
+  stars: Int,
+) {
+  require describes(goal, line, from),
+    completes(goal, vocabulary, line, rest),
+    stars_of(line + rest) >= stars
+  claim reaches_stars(goal, vocabulary, from, stars)
+  decreases rest.size
+
+  word = rest.first() else return
+  used_word_fits(goal, line, from.position, word, rest[1..])
+  move = move_of(goal, from.position, word) else return
+  tally_follows(line, from.tally, word)
+  earned_stars_are_reached(goal, vocabulary, line + [word], from.after(move), rest[1..], stars)
+}
+
+// So the outlook reaches just the stars that the line could earn.
+pub proof fn reaching_stars_is_exact(
+  goal: Goal,
+  vocabulary: [Word],
+  line: [Word],
+  from: Standing,
+  stars: Int,
+) {
+  require describes(goal, line, from)
+  claim reaches_stars(goal, vocabulary, from, stars) == can_earn(goal, vocabulary, line, stars)
+
+  if reaches_stars(goal, vocabulary, from, stars) {
+    reached_stars_are_earned(goal, vocabulary, line, from, stars)
+  }
+
+  prove every rest: Ending {
+    if completes(goal, vocabulary, line, rest.words) and stars_of(line + rest.words) >= stars {
+      reaches_stars(goal, vocabulary, from, stars)
+    }
+  } by {
+    earned_stars_are_reached(goal, vocabulary, line, from, rest.words, stars)
+  }
+}
+
+// And after any word, it reaches just the stars that the longer line could earn.
+pub proof fn stars_ahead_are_exact(
+  goal: Goal,
+  vocabulary: [Word],
+  line: [Word],
+  from: Standing,
+  word: Word,
+  stars: Int,
+) {
+  require describes(goal, line, from)
+  claim (move_of(goal, from.position, word) is some(move)
+      and reaches_stars(goal, vocabulary, from.after(move), stars))
+    == can_earn(goal, vocabulary, line + [word], stars)
+
+  look_ahead_is_exact(goal, vocabulary, line, from.position, word)
+  move = move_of(goal, from.position, word) else return
+  tally_follows(line, from.tally, word)
+  reaching_stars_is_exact(goal, vocabulary, line + [word], from.after(move), stars)
 }

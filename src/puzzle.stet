@@ -1,6 +1,6 @@
 // What a last line has to do, and which words can still get it there.
 import ./grammar { Phrase }
-import ./outlook { Outlook, Standing, move_of }
+import ./outlook { Outlook, Standing, move_of, reaches_stars }
 import ./stars { Stars }
 import ./words { Rhyme, Stresses, Word }
 
@@ -56,6 +56,7 @@ pub type Puzzle {
   claim every from: Position {
     if from.beat < @goal.pattern.size { @open.has(from) == reaches_end(@goal, @words, from) }
   }
+  claim every from: Standing { @outlook.is_exact(@goal, @words, from) }
 
 // Every word fills at least one beat, so working back from the last beat settles each position
 // after all that it could lead to.
@@ -110,7 +111,13 @@ pub fn Puzzle.helpful_words(self, from: Position) -> List<Word> {
 }
 
 // The most stars that a line could be finished with from here.
-pub fn Puzzle.most_stars(self, from: Standing) -> Stars { @outlook.most_stars(@goal, from) }
+pub fn Puzzle.most_stars(self, from: Standing) -> Stars {
+  claim every stars in 1..=3 {
+    (result >= stars) == reaches_stars(@goal, @words, from, stars)
+  }
+
+  @outlook.most_stars(@goal, from)
+}
 
 // Where the word leads, if the line could then be finished with as many stars as it can now.
 pub fn Puzzle.starry_step(self, from: Standing, word: Word) -> Standing? {
