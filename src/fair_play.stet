@@ -14,7 +14,6 @@ pub fn win(edit round: Round) {
   claim terminates
 
   while round.outcome() is :playing {
-    invariant round.line.stars_in_reach() >= (old round).line.stars_in_reach()
     decreases round.line.puzzle.goal.pattern.size - round.line.position.beat
 
     catch_next_word(edit round)

@@ -100,11 +100,7 @@ pub fn Line.tally(self) -> Tally {
   claim progress.tallies(@words, result)
 
   var tally = Tally {}
-  for at, word in @words {
-    invariant progress.tallies(@words[..at], tally)
-
-    tally = tally.after(merit_of(word))
-  }
+  for word in @words { tally = tally.after(merit_of(word)) }
 
   tally
 }

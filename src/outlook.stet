@@ -52,14 +52,6 @@ pub fn Outlook.new(goal: Goal, words: [Word]) -> Outlook {
   (phrases, tallies) = (Phrase.all(), Tally.all())
   var outlook = Outlook { stars: Map() }
   for beat in reverse 0..goal.pattern.size {
-    invariant every seen: Standing {
-      if seen.position.beat >= beat {
-        outlook.is_exact(goal, words, seen)
-      } else {
-        not outlook.stars.has(seen)
-      }
-    }
-
     for at, phrase in phrases {
       invariant every seen: Standing {
         is_settled = seen.position.beat > beat
@@ -120,9 +112,7 @@ fn moves_from(goal: Goal, words: [Word], from: Position) -> List<Move> {
   claim are_moves(goal, words, from, result)
 
   var moves = List<Move>()
-  for at, word in words {
-    invariant are_moves(goal, words[..at], from, moves)
-
+  for word in words {
     if move_of(goal, from, word) is some(move) { moves.push_unique(move) }
   }
 

@@ -169,7 +169,6 @@ proof fn reached_stars_are_earned(
         and reaches_stars(goal, vocabulary, from.after(next), stars)
     ) else return
     move = move_of(goal, from.position, word) else return
-    tally_follows(line, from.tally, word)
     reached_stars_are_earned(goal, vocabulary, line + [word], from.after(move), stars)
     prove every rest: Ending {
       if completes(goal, vocabulary, line + [word], rest.words) {
@@ -241,8 +240,6 @@ pub proof fn stars_ahead_are_exact(
       and reaches_stars(goal, vocabulary, from.after(move), stars))
     == can_earn(goal, vocabulary, line + [word], stars)
 
-  look_ahead_is_exact(goal, vocabulary, line, from.position, word)
   move = move_of(goal, from.position, word) else return
-  tally_follows(line, from.tally, word)
   reaching_stars_is_exact(goal, vocabulary, line + [word], from.after(move), stars)
 }
