@@ -5,7 +5,7 @@ import ./round { Round }
 import ./sky { Basket, Direction, rows }
 import ./words { Word }
 
-pub type Aim = catch_helpful | catch_starry | catch_harmful | catch_excusable | dodge
+pub type Aim = catch_helpful | catch_harmful | catch_excusable | dodge
 
 pub fn referee_of(line: Line) -> Referee {
   goal = line.puzzle.goal
@@ -31,7 +31,6 @@ pub fn moves(round: Round, aim: Aim) -> List<Direction> {
   drop = round.sky.drops[rows - 1] else return []
   wants = match aim {
     :catch_helpful => is_helpful(round.line, drop.word)
-    :catch_starry => is_starry(round.line, drop.word)
     :catch_harmful => not is_helpful(round.line, drop.word)
     :catch_excusable => is_excusable(round.line, drop.word)
     :dodge => false
