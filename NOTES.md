@@ -48,8 +48,9 @@
 - A finished line earns a star, another if "he" or "she" is its first or second word, and another if
   it has any story word. Each after the first adds 100 to the game's score once the line is
   finished, and nothing to the line's own points.
-- A word that puts a star out of reach is a good catch, and its message says what it did. After a
-  loss, the ending that's shown has as many stars as were within reach.
+- A word that puts a star out of reach is a good catch, and its message says what it did. If it
+  finishes the line, the result shows that star as not earned instead. After a loss, the ending
+  that's shown has as many stars as were within reach.
 - At the first poem's pace, a player who takes every word that fits gets three stars in a third to
   two thirds of their lines. At most a tenth of those lines have "most" or "quite", and at most a
   fifth "seemed", "looked", "turned", "felt" or "became". A player who holds out for three stars

@@ -18,6 +18,12 @@ The game knows only simple sentences, so the row under the sky names the parts o
 come next. A word scores its length squared, but a long one is harder to get around. Each limerick
 that you finish brings a faster one, and goes into your collection.
 
+A finished line earns a star. It earns another if "he" or "she" is its first or second word, and
+another if it has one of the poem's *story words*, such as the keeper's "LLAma". Those are shown in
+reverse video. Each star after the first adds 100 to your score. The roof of the sky shows how many
+stars are still within reach, and a word that keeps them so is always in the air. The collection
+shows each limerick's stars, and before a poem starts you see your best ending for it.
+
 Some good English is refused, since no grammar knows all of it. This one leaves out:
 - a word's other uses, since each has one stored kind: "went insane", "flew a plane", "so big",
   "seemed like"
@@ -62,17 +68,26 @@ src/rules.stet). Nothing proves that those tables are English.
 - A toss takes back just the last word and its points. It leaves the hearts and licenses alone.
 - A line scores the sum of its words' lengths squared. A longer word scores more, and is wider.
 
+**Stars**
+- The number of stars within reach is exactly the most that any words of the poem's vocabulary could
+  finish your line with. Drawing that number is only tested.
+- A line's bonus is 100 for each star after the first, and nothing until it's finished.
+- The rules above, on which lines win and what a catch costs, make no mention of stars or of which
+  words are story words. So stars change neither.
+- The ending that's chosen after a loss is a finished line, with no fewer stars than were in reach.
+
 **The sky and the basket**
-- Until the line is finished, a word that leads to a finished line is always in the air.
+- Until the line is finished, a word that leads to a finished line and keeps its stars within reach
+  is always in the air.
 - While you play, each tick brings every word down one row, in its own columns, until it lands. A
   tick replaces no word. A toss may replace the one in the top row, but only if nothing in the air
-  would help.
+  keeps the stars within reach.
 - A word is caught exactly when one of its letters is over the basket. From anywhere, 15 presses of
   one key get the basket under any word, and 5 get it clear. No place is under two words that land
   on consecutive rows.
-- From any point in a round that isn't over, steering alone can win it with no heart or license lost
-  (src/fair_play.stet). These proofs count presses and not time, so they don't say that you can
-  press quickly enough.
+- From any point in a round that isn't over, steering alone can win it with all the stars that are
+  within reach, and no heart or license lost (src/fair_play.stet). These proofs count presses and
+  not time, so they don't say that you can press quickly enough.
 - A round's ticks and tosses never panic.
 
 **The game**
@@ -99,24 +114,34 @@ src/rules.stet). Nothing proves that those tables are English.
   rhymes with their spelling. Every word's kind is compared with a second list in src/usage.tests.
 - The poems. Each one's stored rhyme and hero are compared with its text, and its puzzle with a
   limerick's beat and the vocabulary.
+- The story words: which they are, where they fall, and that each can stand in a three-star line.
+- The sky's odds, over 360 rounds each for a player who takes every word that fits and one who holds
+  out for three stars. The first gets three stars in about half of their lines, and the second needs
+  a median of about 34 rows from an empty sky.
+- The stars of a limerick in the collection, your best endings, and the count of three-star poems.
 - The grammar's tables, by examples and against the same grammar written as rules. That includes
   what can follow "seemed" and "looked".
 - That the pace can be kept up. A player who presses one key a row, which is one every 0.3 s at the
-  fastest, wins each poem under the most crowded sky with no heart lost.
+  fastest, wins each poem under the most crowded sky with no heart lost, and can do so with three
+  stars.
 - That the keys and the timer reach the game, that more words fall as the sky's setting rises, the
   order of the poems, and the total score.
-- Which reason is given for a refused catch, and that its message fits under the sky.
+- Which reason is given for a refused catch, and that its message fits under the sky. Likewise the
+  message that a star is out of reach.
 - That Ctrl-Z pauses, from every screen and from a real shell.
 - All that's drawn, including the text of a finished line. One test reads from the screen which
   words should be caught.
 - When a save is tried, and printing what can't be saved. Saving is tested through crashes, a full
-  disk, signals, a damaged or missing file and two games at once, and beside 50,000 limericks.
+  disk, signals, a damaged or missing file and two games at once, and beside 100,000 limericks.
 
-The test players choose their words by test/referee.stet, a plain search that doesn't use the game's
-look-ahead. Nothing checks that the poems' four lines scan. The lists of stresses and kinds were
-only read through, and not compared with a dictionary.
+Most test players choose their words by test/referee.stet, a plain search that doesn't use the
+game's look-ahead. Those that measure the odds or hold out for stars use the look-ahead, for speed,
+and the referee counts their stars. Nothing checks that the poems' four lines scan. The lists of
+stresses and kinds were only read through, and not compared with a dictionary. Their story words
+were copied from the stored ones, so they only catch later edits.
 
 ## Adding to it
 Words are in src/vocabulary.stet, and poems are in src/poems.stet. List a new word in
-src/usage.tests too, and in src/ear.tests unless it's one strong syllable. To change the grammar,
-change the book in src/grammar.tests, and then make src/grammar.stet agree with it.
+src/usage.tests too, and in src/ear.tests unless it's one strong syllable. A poem's `story` names
+its story words, and those that fall nowhere else go under `reserved_for_stories`. To change the
+grammar, change the book in src/grammar.tests, and then make src/grammar.stet agree with it.
