@@ -194,7 +194,11 @@ test "however it's played, a word that keeps the stars within reach is in the ai
   crowding: Percent,
   steps: List<Step>,
 ) {
+  set_time_limit(120s)
   var round = start(Size(number), seed, crowding)
+
+  // The referee is slow, so it isn't asked twice about the same words.
+  var approved = Set<List<Word>>()
   for _ in 0..sky.rows { round.tick() }
   for step in steps {
     match step {
@@ -203,8 +207,13 @@ test "however it's played, a word that keeps the stars within reach is in the ai
       :wait => round.tick()
     }
 
-    expect round.outcome() is :won or round.sky.words().any(word => {
+    if round.outcome() is :won { continue }
+    in_air = round.sky.words()
+    if in_air.any(word => approved.has(round.line.words + [word])) { continue }
+    starry = in_air.last_where(word => {
       player.is_helpful(round.line, word) and player.is_starry(round.line, word)
-    })
+    }) else panic("no word in the air keeps the stars")
+
+    approved.add(round.line.words + [starry])
   }
 }
