@@ -66,6 +66,7 @@ pub fn Outlook.new(goal: Goal, words: [Word]) -> Outlook {
   outlook
 }
 
+// Fills in one position for every tally, once the later beats are done.
 fn Outlook.settle(edit self, goal: Goal, words: [Word], position: Position, tallies: [Tally]) {
   proved require position.beat < goal.pattern.size
   proved require every tally: Tally { tallies.has(tally) }
@@ -119,6 +120,7 @@ fn moves_from(goal: Goal, words: [Word], from: Position) -> List<Move> {
   moves
 }
 
+// The most stars that any of the moves leads to.
 fn Outlook.best_of(self, goal: Goal, words: [Word], from: Standing, moves: [Move]) -> Stars {
   proved require from.position.beat < goal.pattern.size
     and are_moves(goal, words, from.position, moves)
