@@ -11,7 +11,7 @@ const story_percent = 25
 // Chooses a word that keeps the stars within reach. `in_air` is in landing order, here and below.
 pub fn starry(line: Line, in_air: [Word], edit rng: Rng) -> Word {
   proved require not line.is_accepted()
-  claim line.puzzle.words.has(result) and line.welcomes(result) and line.keeps_stars(result)
+  claim line.puzzle.words.has(result) and line.keeps_stars(result) and line.welcomes(result)
   claim never panics
 
   pick(line.puzzle.starry_words(line.standing()), line, in_air, edit rng)
