@@ -1,9 +1,11 @@
 # Notes
 
 ## Open questions about the spec
-- **Should "llama's" or "she'd" earn a star in a line that's reworded by hand?** Stars go by whole
-  words, so they don't. An apostrophe is dropped, and any other punctuation separates words, so
-  "llama-like" does earn one.
+- **Should a tossed word come back when no other word would do?** The ticket says to stop dropping
+  it, but rule 5 needs a word in the air that keeps my stars within reach. If I toss "she" from "so
+  she", only "she" keeps three stars. Rule 5 wins, so "she" falls again, as rule 13 allows. The
+  other choice is to let such a toss cost the star, which would change rule 9. Even then a tossed
+  word would have to fall when nothing else could finish the line, as SPEC.md requires.
 
 ## Rules that must always hold
 1. My line is accepted only if its stored stresses fill the pattern exactly, its last word rhymes,
@@ -21,6 +23,10 @@
 8. A limerick that I finish goes into my collection, and nothing that's there is ever lost.
 9. The stars that I'm shown as within reach are exactly the most that my line could still earn.
 10. Stars never change which lines are accepted, or what a catch costs.
+11. Tossing a word never changes which lines are accepted, or what a catch costs.
+12. A word is held back only if I tossed it in this poem.
+13. A word that I've tossed isn't dropped again in this poem, unless rule 5 needs it: nothing in the
+    air keeps my stars within reach, and I've tossed every word that would.
 
 ## Other rules
 - A word is caught if any of its letters touches the basket.
@@ -36,6 +42,14 @@
 - Tossing a word takes back its points. It costs no heart, and neither costs nor returns a license.
   If nothing in the air would then keep my stars within reach, a word that does is put in the top
   row, in place of any that's there.
+- Any number of words can be tossed, and other words fall in their place, so the sky is no emptier
+  while any word is left. Until I toss one, the sky's odds are unchanged.
+- A copy of a tossed word that's already in the air comes down as usual, and one that's earlier in
+  my line stays there. Catching a tossed word is like any catch, and it still counts as tossed.
+- Only Backspace tosses a word, and not while my line is empty or the game is paused. My tosses last
+  until the next poem, whether I win or lose, and aren't saved.
+- The stars within reach, the row that names the next parts of speech, and the ending that's shown
+  after a loss take no account of my tosses.
 - Each poem begins with three hearts and two licenses. Licenses don't carry over or score. Losing
   the hearts ends the game, and that line scores nothing.
 - The grammar isn't to be widened, though it refuses some good English.
@@ -62,7 +76,9 @@
   program, and a game that was running comes back paused. Any other screen comes back as it was.
 - The collection holds the same limerick only once. A game in progress isn't saved.
 - A limerick's stars aren't saved. They go by its text, in whole words and ignoring capitals and
-  punctuation, in all five lines. One whose first four lines match no poem has none.
+  punctuation, in all five lines. One whose first four lines match no poem has none. An apostrophe
+  is dropped, so "llama's" and "she'd" earn no star. Any other punctuation separates words, so
+  "llama-like" does earn one.
 - My best ending for a poem has the most stars, then the most points, and then is the oldest.
 - A collection of 100,000 limericks causes no wait over stars or best endings that I'd notice.
 - A limerick that's deleted or reworded by hand during a game comes back at the next save, since a
