@@ -8,21 +8,23 @@ import ./words { Word }
 // How often a story word is chosen if one would do, until the line has one.
 const story_percent = 25
 
-// Chooses a word that keeps the stars within reach. `in_air` is in landing order, here and below.
-pub fn starry(line: Line, in_air: [Word], edit rng: Rng) -> Word {
+// Chooses a word that keeps the stars within reach. It's a tossed one only if they've all been
+// tossed. `in_air` is in landing order, here and below.
+pub fn starry(line: Line, in_air: [Word], tossed: Set<Word>, edit rng: Rng) -> Word {
   proved require not line.is_accepted()
   claim line.puzzle.words.has(result) and line.keeps_stars(result) and line.welcomes(result)
   claim never panics
 
-  pick(line.puzzle.starry_words(line.standing()), line, in_air, edit rng)
+  candidates = line.puzzle.starry_words(line.standing())
+  pick(prefer(candidates, word => not tossed.has(word)), line, in_air, edit rng)
     else panic("the line can't be finished")
 }
 
-// Chooses a word that may help or hinder. These odds and the others here are tuned together, to the
-// figures in dropper.tests.
-pub fn mixed(line: Line, in_air: [Word], edit rng: Rng) -> Word {
+// Chooses a word that may help or hinder, and that hasn't been tossed. These odds and the others
+// here are tuned together, to the figures in dropper.tests.
+pub fn mixed(line: Line, in_air: [Word], tossed: Set<Word>, edit rng: Rng) -> Word? {
   proved require not line.is_accepted()
-  claim line.puzzle.words.has(result)
+  claim if result is some(word) { line.puzzle.words.has(word) }
 
   candidates = match rng.below(100) {
     0..=19 => line.puzzle.helpful_words(line.position)
@@ -34,7 +36,14 @@ pub fn mixed(line: Line, in_air: [Word], edit rng: Rng) -> Word {
     else => line.puzzle.words
   }
 
-  pick(candidates, line, in_air, edit rng) else starry(line, in_air, edit rng)
+  pick(untossed(candidates, tossed), line, in_air, edit rng)
+    else pick(untossed(line.puzzle.starry_words(line.standing()), tossed), line, in_air, edit rng)
+    else pick(untossed(line.puzzle.words, tossed), line, in_air, edit rng)
+}
+
+fn untossed(take words: List<Word>, tossed: Set<Word>) -> List<Word> {
+  words.retain(word => not tossed.has(word))
+  words
 }
 
 // Where the line would stand if the player caught each word that keeps the stars, short of

@@ -85,7 +85,7 @@ test "every story word falls, where it would keep three stars within reach" {
     if unseen.is_empty() { break }
     var line = copy start
     while not line.is_accepted() {
-      word = starry(line, [], edit rng)
+      word = starry(line, [], Set(), edit rng)
       unseen.retain(each => each != word)
       expect line.add(word) is none
     }

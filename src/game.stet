@@ -90,7 +90,7 @@ pub fn Game.possible_ending(self) -> Line {
   while not line.is_accepted() {
     invariant line.stars_in_reach() >= @round.line.stars_in_reach()
 
-    word = dropper.starry(line, [], edit rng)
+    word = dropper.starry(line, [], Set(), edit rng)
     if line.add(word) is not none { panic("a helpful word was refused") }
   }
 

@@ -57,6 +57,17 @@ pub fn play_row(edit round: Round, aim: Aim) {
   round.tick()
 }
 
+// Dodges every word for this many rows, and returns those that are dropped meanwhile.
+pub fn watch(edit round: Round, count: Size) -> List<Word> {
+  var dropped = List<Word>()
+  for _ in 0..count {
+    play_row(edit round, :dodge)
+    if round.sky.drops[0] is some(drop) { dropped.push(drop.word) }
+  }
+
+  dropped
+}
+
 fn after_press(basket: Basket, press: Direction?) -> Basket {
   var moved = copy basket
   if press is some(direction) { moved.steer(direction) }

@@ -53,7 +53,10 @@ test "a line's text has the stars that it earned in play" {
   var rng = random.new(1)
   for _ in 0..20 {
     var line = copy start
-    while not line.is_accepted() { _ = line.add(dropper.mixed(line, [], edit rng)) }
+    while not line.is_accepted() {
+      _ = line.add(dropper.mixed(line, [], Set(), edit rng) else panic("there are no words"))
+    }
+
     [first, second, third, fourth] = poem.lines
     limerick = Limerick { lines: [first, second, third, fourth, line.written()], points: 0 }
     expect stars_of(limerick) == referee.stars(line.words)

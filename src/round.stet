@@ -24,6 +24,8 @@ pub type Round {
   pub readonly basket: Basket,
   pub readonly hearts: Hearts,
   pub readonly licenses: Licenses,
+  // The words that have been tossed out of the line, which the sky holds back.
+  pub readonly tossed: Set<Word>,
   // The latest thing that happened to the line.
   pub readonly event: Event?,
   // How likely a row is to get a word that the rules don't call for.
@@ -66,13 +68,14 @@ pub fn Round.new(take line: Line, crowding: Percent, seed: u64) -> Round {
   claim never panics
 
   var sky = Sky.new(), rng = random.new(seed)
-  keep_hope_alive(line, edit sky, edit rng)
+  keep_hope_alive(line, Set(), edit sky, edit rng)
   Round {
     line,
     sky,
     basket: Basket.new(),
     hearts: max_hearts,
     licenses: max_licenses,
+    tossed: Set(),
     event: none,
     crowding,
     rng,
@@ -149,11 +152,12 @@ pub fn Round.tick(edit self) {
 
   // Two empty rows together would be dull.
   if @sky.drops[1] is none or @rng.below(100) < @crowding {
-    word = dropper.mixed(@line, @sky.words(), edit @rng)
-    @sky.release(word, edit @rng)
+    if dropper.mixed(@line, @sky.words(), @tossed, edit @rng) is some(word) {
+      @sky.release(word, edit @rng)
+    }
   }
 
-  keep_hope_alive(@line, edit @sky, edit @rng)
+  keep_hope_alive(@line, @tossed, edit @sky, edit @rng)
 }
 
 // A player can see the beat and the rhyme, but can't always tell what else the game will refuse.
@@ -188,18 +192,20 @@ pub fn Round.toss(edit self) {
   claim terminates
 
   if @outcome() is not :playing { return }
-  @event = :tossed(@line.take_back() else return)
-  keep_hope_alive(@line, edit @sky, edit @rng)
+  word = @line.take_back() else return
+  @tossed.add(word)
+  @event = :tossed(word)
+  keep_hope_alive(@line, @tossed, edit @sky, edit @rng)
 }
 
 // Drops a word that keeps the stars within reach, if there's none in the air. Call it whenever the
 // line or the sky has changed.
-fn keep_hope_alive(line: Line, edit sky: Sky, edit rng: Rng) {
+fn keep_hope_alive(line: Line, tossed: Set<Word>, edit sky: Sky, edit rng: Rng) {
   if line.is_accepted()
       or sky.drops.any(drop => drop is some(falling) and line.keeps_stars(falling.word)) {
     return
   }
 
-  word = dropper.starry(line, sky.words(), edit rng)
+  word = dropper.starry(line, sky.words(), tossed, edit rng)
   sky.release(word, edit rng)
 }

@@ -186,6 +186,89 @@ test "a toss replaces the top row's word only if no word in the air keeps the st
   expect player.is_starry(round.line, upper) == is_replaced
 }
 
+// Catches each of these words in turn, and tosses it at once.
+fn toss_each(edit round: Round, words: [Word]) {
+  for word in words {
+    _ = catch_words(edit round, word.spelling())
+    round.toss()
+    expect round.event == :tossed(word)
+  }
+}
+
+test "a tossed word isn't dropped again, whether it would help or be a hazard" {
+  var round = start_poem("A keeper")
+  _ = catch_words(edit round, "so she tickled the llama")
+  count = each(1, 2)
+  for _ in 0..count { round.toss() }
+  dropped = player.watch(edit round, 3000)
+  expect not dropped.has(find(round, "llama")) and dropped.has(find(round, "keeper"))
+  expect dropped.has(find(round, "the")) == (count == 1)
+}
+
+test "a tossed word that's also earlier in the line stays there" {
+  var round = start_poem("A keeper")
+  _ = catch_words(edit round, "so the bubbles adopted the")
+  round.toss()
+  expect round.line.written() == "So the bubbles adopted!"
+  expect not player.watch(edit round, 500).has(find(round, "the"))
+}
+
+test "a tossed word that alone keeps the stars falls one copy at a time, until it's caught" {
+  var round = start_poem("A keeper")
+  she = find(round, "she")
+  _ = catch_words(edit round, "so she")
+  round.sky = Sky.new()
+  round.toss()
+  for _ in 0..300 {
+    expect round.sky.words().count(word => word == she) == 1 and round.line.stars_in_reach() == 3
+    play_row(edit round, :dodge)
+  }
+
+  _ = catch_words(edit round, "she")
+  expect not player.watch(edit round, 500).has(she)
+}
+
+test "a tossed word doesn't come back while any other keeps the stars" {
+  var round = start_poem("A keeper")
+  _ = catch_words(edit round, "so she tickled the")
+  starry = round.line.puzzle.words.filter(word => player.is_starry(round.line, word))
+  toss_each(edit round, starry[1..])
+  dropped = player.watch(edit round, 500)
+  expect Set.of(dropped.filter(word => starry.has(word))) == Set.of(starry[..1])
+}
+
+test "with all the words tossed that can be, the sky is no emptier, and three stars can be won" {
+  var round = start_poem("A keeper")
+  _ = catch_words(edit round, "so she tickled the")
+  var twin = copy round
+
+  // Those of four beats would finish the line.
+  helpful = round.line.puzzle.helpful_words(round.line.position)
+  toss_each(edit round, helpful.filter(word => word.stresses.size < 4))
+  dropped = player.watch(edit round, 1200)
+  expect 100 * dropped.size >= 95 * player.watch(edit twin, 1200).size
+
+  // One word at a time is needed, and it takes 12 rows to fall.
+  needed = dropped.filter(word => round.tossed.has(word))
+  expect needed.size == 100 and needed.all(word => round.line.keeps_stars(word))
+  while round.outcome() is :playing {
+    player.play_row_slowly(edit round, (line, word) => line.keeps_stars(word))
+  }
+
+  expect referee.stars(round.line.words) == 3 and round.hearts == 3 and round.licenses == 2
+}
+
+test "with the whole vocabulary tossed, only the word that's needed falls" {
+  var round = start(each(0..poems.all.size), 1)
+  round.tossed = Set.of(round.line.puzzle.words)
+  while round.outcome() is :playing {
+    expect round.sky.words().size == 1
+    play_row(edit round, :catch_helpful)
+  }
+
+  expect referee.stars(round.line.words) == 3
+}
+
 type Step = play(Aim) | toss | wait
 
 test "however it's played, a word that keeps the stars within reach is in the air" (
