@@ -313,12 +313,18 @@ test "Ctrl-Z pauses a running game as Space does, and leaves any other screen as
 }
 
 // A new game that's waiting to start on the keeper's poem.
-fn keepers_game(take limericks: List<Limerick> = []) -> Table {
-  var seed: u64 = 0
+fn keepers_game(take limericks: List<Limerick> = [], first_seed: u64 = 0) -> Table {
+  var seed = first_seed
   while not Table(seed).app.game.poem.lines[0].starts_with("A keeper") { seed += 1 }
   var game = Table { ..Table(), app: App(seed, Collection { limericks }) }
   _ = game.press(" ")
   game
+}
+
+// Catches the word that's about to land if it's wanted, and otherwise dodges it.
+fn Table.meet_lowest(edit self, is_wanted: Bool) {
+  for direction in player.moves_to(@app.game.round, is_wanted) { @app.steer(direction) }
+  @app.tick()
 }
 
 // Catches each of these words in turn, and dodges all that fall in between. Returns the screen.
@@ -327,8 +333,7 @@ fn Table.catch_words(edit self, spellings: Str) -> Text {
   for spelling in spellings.words() {
     loop {
       is_wanted = @app.game.round.sky.drops[sky.rows - 1]?.word.spelling() == spelling
-      for direction in player.moves_to(@app.game.round, is_wanted) { @app.steer(direction) }
-      @app.tick()
+      @meet_lowest(is_wanted)
       if is_wanted { break }
     }
   }
@@ -502,4 +507,120 @@ test "a best ending of any length stays between the sky's walls" {
     expect row.starts_with("      │") and row.trim().ends_with("│")
     expect unicode.display_width(row.trim()) == sky.columns + 2
   }
+}
+
+// Each of these seeds leads to a different sky for the keeper's poem.
+const skies: List<u64> = [0, 1000, 2000, 3000, 4000, 5000, 6000, 7000]
+
+// A new game in the keeper's poem, once these words have been caught.
+fn keepers_line(spellings: Str, first_seed: u64) -> Table {
+  var game = keepers_game([], first_seed)
+  _ = game.catch_words(spellings)
+  game
+}
+
+// Dodges every word until this one is in this row of the sky.
+fn Table.wait_for(edit self, shown: Str, row: Size) {
+  while @app.game.round.sky.drops[row]?.word.shown != shown { @meet_lowest(false) }
+}
+
+// The words that are dropped in the next 3,000 rows, if they're all dodged. It watches a copy, so
+// the game stays where it is.
+fn Table.forecast(self) -> List<Text> {
+  var round = copy @app.game.round
+  player.watch(edit round, 3000).map(word => Text(word.shown))
+}
+
+fn Table.tossed(self) -> List<Text> { @app.game.round.tossed.map(word => Text(word.shown)) }
+
+fn shows_line(screen: Str, words: Str) -> Bool {
+  screen.lines()[6].words().filter(shown => shown != "da" and shown != "DUM").join(" ") == words
+}
+
+test "a tossed word stops falling, others like it don't, and the line scores as ever" {
+  (tossed, other, before, ending, points) = each(
+    ("WALrus", "PENguin", 107, "llama with glue", 128),
+    ("LLAma", "KEEPer", 96, "keeper with glue", 139),
+  )
+
+  // A plain noun falls only once in some thousands of rows, so the skies are taken together.
+  var dropped = List<Text>()
+  for first_seed in skies {
+    var game = keepers_line("so she tickled the", first_seed)
+    expect shows_score(game.catch_words(tossed.lower_ascii()), before)
+    var screen = game.press(backspace)
+    expect screen.contains("Out goes {tossed}.") and shows_score(screen, 71)
+    expect screen.contains("♥ ♥ ♥   Licenses 2")
+    dropped.append(game.forecast())
+
+    screen = game.catch_words(ending)
+    expect screen.contains("{points} points, and a bonus of 200")
+    expect shows_score(screen, points + 200)
+  }
+
+  expect not dropped.has(tossed) and dropped.has(other)
+}
+
+test "three tosses outlast a catch, a pause and the collection, and leave the sky as full" {
+  var game = keepers_line("so she tickled the walrus", each(skies))
+  screen = game.press(backspace.repeat(3))
+  expect shows_line(screen, "so she") and shows_score(screen, 13)
+  _ = game.press(each("", " cc "))
+  expect game.app.mode is :running and game.tossed() == ["WALrus", "the", "TICKled"]
+
+  dropped = game.forecast()
+  usual = keepers_line("so she", 0).forecast().size
+  expect 95 * usual <= 100 * dropped.size <= 105 * usual
+  expect shows_line(game.catch_words("buttered"), "so she BUTtered")
+  expect not (dropped + game.forecast()).any(shown => game.tossed().has(shown))
+}
+
+// Tosses "with" while a second one is halfway down the sky.
+fn toss_with_early() -> Table {
+  var game = keepers_line("so she tickled the llama with", each(skies))
+  game.wait_for("with", 6)
+  expect shows_score(game.press(backspace), 96)
+  game
+}
+
+test "a copy that's in the air comes down and scores as usual, and the word stays tossed" {
+  var game = toss_with_early()
+  columns = filled_columns(game.press(""), 14)
+  for row in 15..20 {
+    screen = game.play_row(:dodge)
+    expect filled_columns(screen, row) == columns and screen.lines()[row].contains(" with ")
+  }
+
+  screen = game.catch_words("with")
+  expect screen.contains("with +16") and shows_score(screen, 112)
+  expect game.tossed() == ["with"] and not game.forecast().has("with")
+}
+
+test "a copy that's in the air costs as usual if it no longer fits" {
+  var game = toss_with_early()
+  _ = game.press(backspace)
+  screen = game.catch_words("with")
+  expect screen.contains(`"with" goes da, not DUM.`) and screen.contains("♥ ♥ ·   Licenses 2")
+}
+
+test "a bounce, a miss, and Backspace on an empty line or in a pause toss nothing" {
+  var game = keepers_line("", each(skies))
+  _ = game.press(backspace)
+  expect game.catch_words("so she llama").contains("♥ ♥ ♥   Licenses 1")
+  _ = game.catch_words("tickled the")
+  game.wait_for("KEEPer", sky.rows - 1)
+  game.meet_lowest(false)
+  expect shows_line(game.press(" " + backspace + " "), "so she TICKled the")
+
+  dropped = game.forecast()
+  expect game.tossed() == [] and ["LLAma", "KEEPer", "the"].all(shown => dropped.has(shown))
+}
+
+test "a tossed word falls again in the next poem, after a win or a loss" {
+  var game = keepers_line("so she tickled the walrus", each(skies))
+  _ = game.press(backspace)
+  (aim, heading) = each((Aim.catch_helpful, "Limerick 2"), (Aim.catch_harmful, "Limerick 1"))
+  _ = game.finish_round(aim)
+  expect game.press("  ").contains(heading) and game.tossed() == []
+  game.wait_for("WALrus", 0)
 }
