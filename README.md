@@ -24,6 +24,11 @@ reverse video. Each star after the first adds 100 to your score. The roof of the
 stars are still within reach, and a word that keeps them so is always in the air. The collection
 shows each limerick's stars, and before a poem starts you see your best ending for it.
 
+Backspace tosses out your last word, and the sky drops other words in its place for the rest of that
+poem. A copy that's already in the air still comes down, and you can catch it. A tossed word is
+dropped again only when you need it: nothing in the air keeps your stars within reach, and you've
+tossed every word that would. So if you toss "she" from "so she", it comes back.
+
 Some good English is refused, since no grammar knows all of it. This one leaves out:
 - a word's other uses, since each has one stored kind: "went insane", "flew a plane", "so big",
   "seemed like"
@@ -44,7 +49,7 @@ It needs a terminal of at least 80 by 24.
 |-|-|
 | Left and Right, or `a` and `d` | run |
 | Down or `s` | hurry the words down a row |
-| Backspace | toss out your last word |
+| Backspace | toss out your last word, which then stops falling in this poem unless you need it |
 | Space or Enter | start, pause, or go on |
 | `c` | open or close the collection, which the arrows scroll |
 | Ctrl-Z | pause, and suspend until `fg` |

@@ -80,8 +80,12 @@ fn draw_title(edit frame: Frame) {
   ])
 
   frame.put_row(3, 18, [say("← →        ", bold), say("run (or a and d)")])
-  frame.put_row(3, 19, [say("↓          ", bold), say("hurry the words down (or s)")])
-  frame.put_row(3, 20, [say("Backspace  ", bold), say("toss out your last word")])
+  frame.put_row(40, 18, [say("↓  ", bold), say("hurry the words down (or s)")])
+  frame.put_row(3, 19, [
+    say("Backspace  ", bold),
+    say("toss out your last word, which won't fall again in this poem"),
+  ])
+  frame.put(14, 20, "unless no other word would keep your stars within reach", plain)
   center(edit frame, 22, [say("Press Space to begin.", good)])
 }
 

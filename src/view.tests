@@ -164,6 +164,15 @@ test "the title explains stars, and shows how a story word is marked" {
   expect game.marked_words(0, board.rows) == ["story word"]
 }
 
+test "the title says beside Backspace that a tossed word stops falling" {
+  var game = Table()
+  rows = game.press("").lines().map(row => Text(row.trim()))
+  expect rows[18].contains("run (or a and d)") and rows[18].ends_with("hurry the words down (or s)")
+  expect rows[19] == "Backspace  toss out your last word, which won't fall again in this poem"
+  expect rows[20] == "unless no other word would keep your stars within reach"
+  expect rows[22] == "Press Space to begin." and rows[23].contains("q quit")
+}
+
 test "a terminal that's too small pauses the game" {
   var game = Table()
   _ = game.press("  ")
