@@ -95,9 +95,18 @@ src/rules.stet). Nothing proves that those tables are English.
   not time, so they don't say that you can press quickly enough.
 - A round's ticks and tosses never panic.
 
+**Tossed words**
+- A word counts as tossed once you toss it, and until the next poem. No catch, miss, pause or look at
+  the collection changes which words those are, and nor does a toss while the game is paused.
+- A tossed word is dropped only if it keeps your stars within reach, nothing below it in the air
+  does, and you've tossed every word that would. That the other words still fall is only tested.
+- While you play and any word is left untossed, a tick never leaves the top two rows both empty.
+- All the rules above hold whatever you've tossed. So tosses change neither which lines win nor what
+  a catch costs, and can't leave you with a line that you can't finish.
+
 **The game**
-- Each poem begins with an empty line, three hearts and two licenses, and the line is judged by that
-  poem's puzzle.
+- Each poem begins with an empty line, three hearts, two licenses and no tossed words, and the line
+  is judged by that poem's puzzle.
 - Going on after a win keeps the score, and after a loss resets it.
 - A row's time is 0.8 s, less 0.05 s for each limerick, down to 0.3 s. The setting that crowds the
   sky rises with each of the first nine, and never falls during a game.
@@ -123,6 +132,7 @@ src/rules.stet). Nothing proves that those tables are English.
 - The sky's odds, over 360 rounds each for a player who takes every word that fits and one who holds
   out for three stars. The first gets three stars in about half of their lines, and the second needs
   a median of about 34 rows from an empty sky.
+- That the words you haven't tossed still fall, and that about as many fall as without the tosses.
 - The stars of a limerick in the collection, your best endings, and the count of three-star poems.
 - The grammar's tables, by examples and against the same grammar written as rules. That includes
   what can follow "seemed" and "looked".

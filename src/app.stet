@@ -34,6 +34,8 @@ pub type App {
   claim every method except [tick, note_saved] {
     @collection == old @collection and @unsaved == old @unsaved
   }
+  // Only a toss or a new poem changes which words are tossed.
+  claim every method except [toss, proceed] { @game.round.tossed == old @game.round.tossed }
 
 pub fn App.new(seed: u64, take collection: Collection) -> App {
   claim result.collection == collection
@@ -43,6 +45,12 @@ pub fn App.new(seed: u64, take collection: Collection) -> App {
 
 // Does whatever comes next: starts, pauses, resumes or turns to a new poem.
 pub fn App.proceed(edit self) {
+  claim if old @mode is :round_over {
+    @game.round.tossed.is_empty()
+  } else {
+    identical(@game, old @game)
+  }
+
   if @mode is :round_over { @game.advance() }
   @mode = match @mode {
     :title | :round_over => :ready
@@ -73,6 +81,8 @@ pub fn App.steer(edit self, direction: Direction) {
 }
 
 pub fn App.toss(edit self) {
+  claim if old @mode is not :running { identical(@game, old @game) }
+
   if @mode is :running { @game.toss() }
 }
 

@@ -13,10 +13,17 @@ const story_percent = 25
 pub fn starry(line: Line, in_air: [Word], tossed: Set<Word>, edit rng: Rng) -> Word {
   proved require not line.is_accepted()
   claim line.puzzle.words.has(result) and line.keeps_stars(result) and line.welcomes(result)
+  claim if tossed.has(result) {
+    every word in line.puzzle.words {
+      if line.keeps_stars(word) { tossed.has(word) }
+    }
+  }
+
   claim never panics
 
   candidates = line.puzzle.starry_words(line.standing())
-  pick(prefer(candidates, word => not tossed.has(word)), line, in_air, edit rng)
+  pick(untossed(candidates, tossed), line, in_air, edit rng)
+    else pick(candidates, line, in_air, edit rng)
     else panic("the line can't be finished")
 }
 
@@ -24,7 +31,11 @@ pub fn starry(line: Line, in_air: [Word], tossed: Set<Word>, edit rng: Rng) -> W
 // here are tuned together, to the figures in dropper.tests.
 pub fn mixed(line: Line, in_air: [Word], tossed: Set<Word>, edit rng: Rng) -> Word? {
   proved require not line.is_accepted()
-  claim if result is some(word) { line.puzzle.words.has(word) }
+  claim if result is some(word) {
+    line.puzzle.words.has(word) and not tossed.has(word)
+  } else {
+    every word in line.puzzle.words { tossed.has(word) }
+  }
 
   candidates = match rng.below(100) {
     0..=19 => line.puzzle.helpful_words(line.position)
@@ -42,6 +53,10 @@ pub fn mixed(line: Line, in_air: [Word], tossed: Set<Word>, edit rng: Rng) -> Wo
 }
 
 fn untossed(take words: List<Word>, tossed: Set<Word>) -> List<Word> {
+  claim every word: Word {
+    result.has(word) == ((old words).has(word) and not tossed.has(word))
+  }
+
   words.retain(word => not tossed.has(word))
   words
 }

@@ -29,7 +29,10 @@ spec fn is_for(round: Round, poem: Poem) -> Bool {
 }
 
 spec fn is_fresh(round: Round) -> Bool {
-  round.line.words.is_empty() and round.hearts == 3 and round.licenses == 2
+  round.line.words.is_empty()
+    and round.hearts == 3
+    and round.licenses == 2
+    and round.tossed.is_empty()
 }
 
 pub fn Game.new(seed: u64) -> Game {

@@ -50,6 +50,20 @@ pub spec fn has_hope(line: Line, sky: Sky) -> Bool {
   any drop in sky.drops { is_starry(line, drop) }
 }
 
+// The top row has a tossed word only as a last resort: it keeps the stars within reach, no word
+// below it does, and every word that would has been tossed.
+spec fn respects_tosses(line: Line, tossed: Set<Word>, sky: Sky) -> Bool {
+  if sky.drops[0] is some(top) and tossed.has(top.word) {
+    is_starry(line, top)
+      and (every drop in sky.drops[1..] { not is_starry(line, drop) })
+      and (every word in line.puzzle.words {
+        if rules.keeps_stars(line.puzzle.goal, line.puzzle.words, line.words, word) {
+          tossed.has(word)
+        }
+      })
+  }
+}
+
 // The word that lands in the basket at the next tick.
 spec fn caught(round: Round) -> Word? {
   drop = try round.sky.drops[sky.rows - 1]
@@ -63,7 +77,7 @@ pub spec fn is_unharmed(before: Round, after: Round) -> Bool {
 
 pub fn Round.new(take line: Line, crowding: Percent, seed: u64) -> Round {
   claim identical(result.line, line) and result.crowding == crowding
-  claim result.hearts == 3 and result.licenses == 2
+  claim result.hearts == 3 and result.licenses == 2 and result.tossed.is_empty()
   claim every row in 1..sky.rows { result.sky.drops[row] is none }
   claim never panics
 
@@ -126,6 +140,15 @@ pub fn Round.tick(edit self) {
     @sky == old @sky
   }
 
+  // It holds back the tossed words, and neither a catch nor a miss changes which those are.
+  claim if (old self).outcome() is :playing { respects_tosses(@line, @tossed, @sky) }
+  claim @tossed == old @tossed
+
+  // Tosses don't empty the sky: while any word is left, one of the top two rows has a word.
+  claim if @outcome() is :playing and @sky.drops[0] is none and @sky.drops[1] is none {
+    every word in @line.puzzle.words { @tossed.has(word) }
+  }
+
   claim @basket == old @basket and identical(@line.puzzle, old @line.puzzle)
   claim @crowding == old @crowding
   claim never panics
@@ -178,6 +201,11 @@ pub fn Round.toss(edit self) {
     @line.words == old @line.words and @sky == old @sky
   }
 
+  // That word now counts as tossed, along with those that already did, and no others.
+  claim every word: Word {
+    @tossed.has(word) == ((old @tossed).has(word) or @line.words + [word] == old @line.words)
+  }
+
   // It neither costs nor returns a heart or a license, and neither ends the round nor brings it
   // back.
   claim is_unharmed(old self, self) and @outcome() == (old self).outcome()
@@ -185,6 +213,7 @@ pub fn Round.toss(edit self) {
   // It replaces only the word in the top row, and only if nothing in the air keeps the stars.
   claim @sky.drops[1..] == (old @sky.drops)[1..]
   claim if has_hope(@line, old @sky) { @sky == old @sky }
+  claim @sky == old @sky or respects_tosses(@line, @tossed, @sky)
 
   claim @basket == old @basket and identical(@line.puzzle, old @line.puzzle)
   claim @crowding == old @crowding
