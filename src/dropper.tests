@@ -27,6 +27,21 @@ test "a near miss is the right kind of word" {
   expect spellings.has("purple") and not spellings.has("tickled")
 }
 
+test "every word that isn't tossed still falls, however many others are" {
+  line = empty_line()
+  var rng = random.new(1)
+  for left in line.puzzle.words.chunks(8) {
+    tossed = Set.of(line.puzzle.words.filter(word => not left.has(word)))
+    var dropped = Set<Word>()
+    for _ in 0..2000 {
+      if dropped.size == left.size { break }
+      dropped.add(mixed(line, [], tossed, edit rng) else panic("nothing was dropped"))
+    }
+
+    expect dropped == Set.of(left)
+  }
+}
+
 // A hazard is a word that wouldn't fit when it lands.
 type Play { words: List<Word>, rows: Int, hazards: Int }
 
