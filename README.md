@@ -25,9 +25,10 @@ stars are still within reach, and a word that keeps them so is always in the air
 shows each limerick's stars, and before a poem starts you see your best ending for it.
 
 Backspace tosses out your last word, and the sky drops other words in its place for the rest of that
-poem. A copy that's already in the air still comes down, and you can catch it. A tossed word is
-dropped again only when you need it: nothing in the air keeps your stars within reach, and you've
-tossed every word that would. So if you toss "she" from "so she", it comes back.
+poem. A copy that's already in the air still comes down, and you can catch it, though one in the top
+row may give way to a word that keeps your stars within reach. A tossed word is dropped again only
+when you need it: nothing in the air keeps those stars within reach, and you've tossed every word
+that would. So if you toss "she" from "so she", it comes back.
 
 Some good English is refused, since no grammar knows all of it. This one leaves out:
 - a word's other uses, since each has one stored kind: "went insane", "flew a plane", "so big",
@@ -59,65 +60,75 @@ The collection is `collection.json` in `$XDG_DATA_HOME/lastline`, or else in
 `~/.local/share/lastline`.
 
 ## What's proved
-Here a *finished line* is one whose stored stresses fill the pattern exactly, whose last word has
-the poem's stored rhyme, and which is a sentence by the tables in src/grammar.stet (see
-src/rules.stet). Nothing proves that those tables are English.
+A *finished line* is one whose stored stresses fill the pattern exactly, whose last word has the
+poem's stored rhyme, and which is a sentence by the game's grammar (see src/rules.stet). Nothing
+proves that this grammar is English. A *round* is the play for one poem, and a *tick* is one step of
+the falling words.
+
+The proofs are about the game's rules. That your keys and the timer reach those rules, and that the
+screen shows what they decide, is only tested.
 
 **The line**
 - You win a round exactly when your line is a finished line.
-- A word that lands in the basket joins the line if some words of the poem's vocabulary could then
-  finish it, and costs nothing. Nor does a falling word that misses the basket.
+- A word that you catch joins the line, at no cost, if the poem's vocabulary could then finish it.
 - Any other catch stays out of the line, and costs exactly one heart or one license. It's a license
   if you have one, and the word fits the beat and, if it fills the last beat, rhymes.
+- A word that misses the basket costs nothing.
 - Your line can always still be finished.
 - A toss takes back just the last word and its points. It leaves the hearts and licenses alone.
 - A line scores the sum of its words' lengths squared. A longer word scores more, and is wider.
 
 **Stars**
-- The number of stars within reach is exactly the most that any words of the poem's vocabulary could
-  finish your line with. Drawing that number is only tested.
+- The stars within reach are exactly the most that your line could still earn, with any words of the
+  poem's vocabulary.
 - A line's bonus is 100 for each star after the first, and nothing until it's finished.
-- The rules above, on which lines win and what a catch costs, make no mention of stars or of which
-  words are story words. So stars change neither.
-- The ending that's chosen after a loss is a finished line, with no fewer stars than were in reach.
+- Stars change neither which lines win nor what a catch costs.
+- The ending that's suggested after a loss is a finished line, with no fewer stars than were in
+  reach. That it begins with your words is only tested.
 
 **The sky and the basket**
 - Until the line is finished, a word that leads to a finished line and keeps its stars within reach
   is always in the air.
 - While you play, each tick brings every word down one row, in its own columns, until it lands. A
-  tick replaces no word. A toss may replace the one in the top row, but only if nothing in the air
-  keeps the stars within reach.
-- A word is caught exactly when one of its letters is over the basket. From anywhere, 15 presses of
-  one key get the basket under any word, and 5 get it clear. No place is under two words that land
-  on consecutive rows.
+  tick replaces no word.
+- A toss may replace the word in the top row, even a copy of the one that you tossed, but only if
+  nothing in the air keeps the stars within reach.
+- A word is caught exactly when one of its letters is over the basket as it lands.
+- From anywhere, it takes at most 15 presses to get the basket under a word, and at most 5 to get it
+  clear. Standing under one word never catches a word in the row just above or below it.
 - From any point in a round that isn't over, steering alone can win it with all the stars that are
-  within reach, and no heart or license lost (src/fair_play.stet). These proofs count presses and
-  not time, so they don't say that you can press quickly enough.
-- A round's ticks and tosses never panic.
+  within reach, and no heart or license lost (src/fair_play.stet). That assumes that you can press
+  as often as you like between ticks. That the real pace can be kept up is only tested.
+- Moving the words, judging a catch and tossing a word never crash.
 
 **Tossed words**
-- A word counts as tossed once you toss it, and until the next poem. No catch, miss, pause or look at
-  the collection changes which words those are, and nor does a toss while the game is paused.
-- A tossed word is dropped only if it keeps your stars within reach, nothing below it in the air
-  does, and you've tossed every word that would. That the other words still fall is only tested.
-- While you play and any word is left untossed, a tick never leaves the top two rows both empty.
+- A word counts as tossed once you toss it, and until the next poem. Catching, missing, pausing and
+  opening the collection don't change that. You can't toss while the game is paused.
+- A tossed word is dropped again only when you need it: it keeps your stars within reach, nothing
+  else in the air does, and you've tossed every word that would.
+- While you play, a tick never leaves the top two rows both empty, unless you've tossed every word.
+  That each of the other words still falls, and about as many as before, is only tested.
 - All the rules above hold whatever you've tossed. So tosses change neither which lines win nor what
   a catch costs, and can't leave you with a line that you can't finish.
 
 **The game**
-- Each poem begins with an empty line, three hearts, two licenses and no tossed words, and the line
-  is judged by that poem's puzzle.
-- Going on after a win keeps the score, and after a loss resets it.
-- A row's time is 0.8 s, less 0.05 s for each limerick, down to 0.3 s. The setting that crowds the
-  sky rises with each of the first nine, and never falls during a game.
+- Each poem begins with an empty line, three hearts, two licenses and no tossed words.
+- Going on after a win keeps the score, and after a loss resets it. That the score is the sum of
+  your lines' points and bonuses is only tested.
+- A row's time is 0.8 s, less 0.05 s for each limerick, down to 0.3 s.
+- The setting that crowds the sky rises with each of the first nine limericks, and never falls
+  during a game.
 
 **The collection**
-- A win adds its limerick to the collection in memory, unless it's there already. Only a save adds
-  any others, and nothing ever leaves it, even at a save.
+- A win adds one limerick to the collection, unless one with the same text and points is there
+  already. That it has the poem's four lines, your words and their points is only tested.
+- While the game runs, nothing leaves the collection. Only a win or a save adds to it, since a save
+  brings in what's new in the file.
 - A limerick stops waiting to be saved only after a save that included it has succeeded.
-- What a save writes reads back with the new limericks and all that the file had. A file that can't
-  be understood is never replaced, and nothing but a save writes a file. This stops at std's
-  `io.update`, which is trusted to do the reading and the writing.
+- What a save writes has the new limericks and all that the file had. A file that can't be
+  understood is never replaced, and nothing but a save writes a file. The reading and writing
+  themselves are left to Stet's `io.update`, which is trusted.
+- That a save is tried and succeeds, and that the next run loads it, is only tested.
 
 ## What's checked as it runs
 - That the vocabulary can finish a poem is checked as its round starts. It's also tested for every
