@@ -1,5 +1,47 @@
 # Reviews
 
+## 2027-01-09, at 4e7071c
+A second review, which looked where the one below didn't. It found no new bug, and has two more
+things for the owner to decide. The code hasn't changed since, so all that's listed below is still
+open.
+
+### For the owner to decide
+1. **With a relative `XDG_DATA_HOME`, the collection seems to vanish.** I set it to `data`, won a
+   limerick, and started the game again from another folder, where it showed "0 limericks". With
+   `"~/.local/share"` in quotes, an easy slip, it did the same, and made a folder named `~` in the
+   current one. Nothing is erased, and it follows README.md to the letter. But the XDG convention
+   is to ignore a relative path. Should the game use `~/.local/share/lastline` then?
+2. **Caps Lock turns off the letter keys.** `A`, `D`, `S`, `C` and `Q` do nothing, though the words
+   keep falling. The arrows still steer and Ctrl-C still quits, but no other key opens the
+   collection. README.md lists only the small letters. Should capitals work too?
+
+### What I tried
+All of it was on the built program, through a terminal.
+- One sitting of 150 poems, 29 of them lost. I checked every word's color and reverse video, the
+  underlined rhymes, the total score, the order of the poems, the best endings and the count of
+  three-star poems. Each ending that was suggested after a loss began with my words, and had the
+  stars that were in reach.
+- The real clock. With keys going all the time, a row took 0.8 s down to 0.3 s, as NOTES.md says.
+  At the fastest pace, a player with a key-repeat's 30 presses a second won 20 poems of 20, with
+  three stars and no heart lost.
+- The sky's odds, over 1,500 first poems for each player. One who takes every word that fits got
+  three stars in 48% of lines, with "most" or "quite" in 4% and a linking verb in 14%. One who holds
+  out needed a median of 29 rows. With over 100 words tossed, 58 fell in 100 rows, against 59.
+- Scrolling the collection by row and by page, at three terminal sizes, and with an entry taller
+  than the screen. Nothing was skipped. With 100,000 limericks, a key takes under 10 ms.
+- Ctrl-Z followed by `bg`, `kill`, `exit`, a resize or a closed terminal, with and without a
+  limerick waiting to be saved. Quitting or suspending straight after the winning key. Each
+  limerick was saved, or printed if it couldn't be.
+- 24 signals within 0.25 s of a win, beside 100,000 limericks. The file stayed whole, and only
+  SIGKILL could cost the new limerick. With one game frozen in mid-save, a second said "it's busy",
+  and saved on leaving. A limit on file size left the old file as it was.
+- Odd values of `HOME`, `XDG_DATA_HOME` and `TERM`, dangling links, a private file (which stayed
+  private), a byte-order mark, odd numbers for the points, and redirected input and output.
+- The arrows' other encoding, keypad Enter, pasted text, broken escape sequences, and tmux.
+- The words. By a search of my own, every rhyme can be used, every story word can stand in a
+  three-star line, and the widest line fits. Reading the vocabulary turned up no unlisted rhyme and
+  no wrong "a" or "an".
+
 ## 2027-01-09, at b0ffe55
 One small bug, and three things for the owner to decide.
 
