@@ -10,6 +10,8 @@ const left = "\x1b[D"
 const right = "\x1b[C"
 const down = "\x1b[B"
 const backspace = "\x7f"
+const ctrl_h = "\x08"  // what Backspace sends on some terminals
+const delete = "\x1b[3~"
 const ctrl_z = "\x1a"
 
 type Table { app: App, session: ui.Session }
@@ -632,4 +634,25 @@ test "a tossed word falls again in the next poem, after a win or a loss" {
   _ = game.finish_round(aim)
   expect game.press("  ").contains(heading) and game.tossed() == []
   game.wait_for("WALrus", 0)
+}
+
+test "Backspace tosses a word whether it sends byte 8 or byte 127" {
+  var game = keepers_game()
+  expect shows_score(game.catch_words("so she tickled the walrus"), 107)
+  var screen = game.press(ctrl_h)
+  expect screen.contains("Out goes WALrus.") and shows_score(screen, 71)
+  expect screen.contains("♥ ♥ ♥   Licenses 2") and game.tossed() == ["WALrus"]
+
+  screen = game.press(backspace)
+  expect screen.contains("Out goes the.") and shows_score(screen, 62)
+}
+
+test "byte 8 tosses nothing from an empty line, a pause or the collection, nor do h and Delete" {
+  var game = keepers_game()
+  expect game.press(" ") == game.press(ctrl_h)
+
+  before = game.catch_words("so she")
+  for keys in [" {ctrl_h} ", "c{ctrl_h}c ", "h", "H", delete] {
+    expect game.press(keys) == before and game.tossed() == []
+  }
 }
