@@ -656,3 +656,45 @@ test "byte 8 tosses nothing from an empty line, a pause or the collection, nor d
     expect game.press(keys) == before and game.tossed() == []
   }
 }
+
+type Cover = nothing | collection | too_small
+
+// One of the game's screens. If the words have begun to fall, there's one in the line.
+type Scene { app: App, cover: Cover }
+
+fn Scene.new(visit: Visit, cover: Cover) -> Scene {
+  var game = Table()
+  game.visit(if visit is :paused { :running } else { visit })
+  while game.app.mode is :running and game.app.game.round.line.words.is_empty() {
+    _ = game.play_row(:catch_helpful)
+  }
+
+  if visit is :paused { _ = game.press(" ") }
+  if cover is :collection { _ = game.press("c") }
+  Scene { app: game.app, cover }
+}
+
+// What comes of pressing some keys, including what the screen may be hiding.
+type Response { screen: Text, mode: Mode, rows_fallen: Int, tossed: List<Text>, has_quit: Bool }
+
+fn Scene.response_to(self, keys: Str) -> Response {
+  columns = if @cover is :too_small { 79 } else { 80 }
+  var game = Table { app: @app, session: ui.Session.new((columns, 24)) }
+  screen = game.press(keys)
+  Response {
+    screen,
+    mode: game.app.mode,
+    rows_fallen: game.app.rows_fallen,
+    tossed: game.tossed(),
+    has_quit: game.session.has_quit(),
+  }
+}
+
+test "on every screen, Backspace's two bytes do the same, and no other byte tosses a word" {
+  (visit, cover) = (each(Visit.all), each(Cover.all))
+  scene = Scene(visit, cover)
+  keys = List.filled_by(128, byte => "{Char(u8(byte))}")
+  tossing = keys.filter(key => not scene.response_to(key).tossed.is_empty())
+  expect tossing == if visit is :running and cover is :nothing { [ctrl_h, backspace] } else { [] }
+  expect scene.response_to(ctrl_h) == scene.response_to(backspace)
+}
