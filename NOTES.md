@@ -27,6 +27,7 @@
 12. A word is held back only if I tossed it in this poem.
 13. A word that I've tossed isn't dropped again in this poem, unless rule 5 needs it: nothing in the
     air keeps my stars within reach, and I've tossed every word that would.
+14. My keys work the same whichever byte my Backspace sends.
 
 ## Other rules
 - A word is caught if any of its letters touches the basket.

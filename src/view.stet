@@ -30,6 +30,11 @@ pub fn show(edit app: App) {
   })
 }
 
+// Backspace sends byte 127 on most terminals, and on others byte 8, which is Ctrl-H.
+fn is_backspace_pressed(help: Str) -> Bool {
+  ui.is_pressed(:backspace, help: help) or ui.is_pressed(:char('h'), mods: :ctrl)
+}
+
 table next_step(mode: Mode) -> Str {
   :title or :ready => "start"
   :running         => "pause"
@@ -48,7 +53,7 @@ fn play(edit app: App) {
     if ui.is_pressed(:left, help: "run") or ui.is_pressed(:char('a')) { app.steer(:left) }
     if ui.is_pressed(:right, help: "run") or ui.is_pressed(:char('d')) { app.steer(:right) }
     if ui.is_pressed(:down, help: "hurry") or ui.is_pressed(:char('s')) { app.tick() }
-    if ui.is_pressed(:backspace, help: "toss") { app.toss() }
+    if is_backspace_pressed(help: "toss") { app.toss() }
 
     // Each row has a timer of its own, so the one after a hurried row gets its full time.
     if ui.after("row {app.rows_fallen}", app.game.period()) { app.tick() }
