@@ -69,10 +69,57 @@ test "two games at once both add to the collection" with scenarios {
   })
 }
 
-test "XDG_DATA_HOME chooses the folder" with scenarios {
-  scenarios.run(main, autostart: false, settings: ["HOME=/home/ann", "XDG_DATA_HOME=/data"], () => {
+test "a full path in XDG_DATA_HOME chooses the folder, whatever HOME is" with scenarios {
+  home = each("/home/ann", "home", "")
+  scenarios.run(main, autostart: false, settings: ["HOME={home}", "XDG_DATA_HOME=/data"], () => {
     first_line = finish_limerick(start_game())
     expect saved_first_lines("/data/lastline/collection.json") == [first_line]
+  })
+}
+
+// The simulated machine starts every program in /here. test/run.stet starts it in two folders.
+fn files_on_disk() -> List<Text> { main_host().edit_disk(disk => disk.files.keys()) }
+
+test "a relative XDG_DATA_HOME counts as not set" with scenarios {
+  data_home = each("data", "./data", "../data", "~/.local/share")
+  scenarios.run(
+    main,
+    autostart: false,
+    settings: ["HOME=/home/ann", "XDG_DATA_HOME={data_home}"],
+    () => {
+      first_line = finish_limerick(start_game())
+      expect files_on_disk() == [file] and saved_first_lines() == [first_line]
+    },
+  )
+}
+
+test "a collection under a relative path isn't read, moved or changed" with scenarios {
+  stray_file = "data/lastline/collection.json"
+  limericks = ["One!", "Two!"].map(ending => collection.Limerick {
+    lines: ["a", "b", "c", "d", ending],
+    points: 9,
+  })
+
+  contents = json.encode(Collection { limericks })
+  scenarios.run(main, autostart: false, settings: ["HOME=/home/ann", "XDG_DATA_HOME=data"], () => {
+    write_file(stray_file, contents)
+    game = start_game()
+    game.type_text("c")
+    expect screen(game).contains("0 limericks")
+
+    game.type_text("c")
+    first_line = finish_limerick(game)
+    game.type_text("q")
+    expect game.wait_for_exit(1s) == 0
+    expect read_file(stray_file) == contents and saved_first_lines() == [first_line]
+  })
+}
+
+test "a relative HOME keeps the game from starting" with scenarios {
+  scenarios.run(main, autostart: false, settings: ["HOME=home"], () => {
+    result = run_command(each("", "XDG_DATA_HOME=data"))
+    expect result.exit_code == 2 and files_on_disk().is_empty()
+    expect result.stderr == "lastline: HOME: it isn't a full path, which begins with /\n"
   })
 }
 

@@ -1,12 +1,21 @@
 // Runs a program on a terminal of its own, of 80 by 24, for the scripts.
 import exec
+import io
 import net
+import system { Setting }
 import tasks
 import extra/tui
 
-// `use` has to make the program end, and with no error.
-pub fn run<E>(program: exec.Command, use: fn(net.Conn) fails E) {
+// The program starts in `folder`, and its HOME is the script's ./home. `use` has to make it end,
+// and with no error.
+pub fn run<E>(
+  program: exec.Command,
+  folder: Path = ".",
+  data_home: Setting = "",
+  use: fn(net.Conn) fails E,
+) {
   options = exec.Start {
+    folder,
     input: :terminal,
     output: :terminal,
     error: :terminal,
@@ -15,7 +24,8 @@ pub fn run<E>(program: exec.Command, use: fn(net.Conn) fails E) {
     input_permit: exec.any_input(),
     inherits: false,
     settings: [
-      exec.EnvVar { name: "HOME", value: "home" },
+      exec.any_env("HOME", io.real_path("home")),
+      exec.EnvVar { name: "XDG_DATA_HOME", value: data_home },
       exec.EnvVar { name: "TERM", value: "xterm" },
     ],
   }

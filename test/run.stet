@@ -1,9 +1,12 @@
-// Plays the built program, PROGRAM, on a terminal of its own. It finishes a limerick in a new home
-// folder, and then another beside a very large collection.
+// Plays the built program, PROGRAM, on a terminal of its own. It finishes a limerick in one folder
+// and looks for it from another. Then it finishes one in an empty collection, and one in a very
+// large one.
+import exec
 import io
 import json
 import net
 import settings
+import system { Setting }
 import extra/tui
 import /src/collection { Collection, Limerick }
 import /src/poems
@@ -28,10 +31,11 @@ fn finish_limerick(terminal: net.Conn, edit pane: tui.Pane) {
   }
 }
 
+fn program() -> exec.Command { settings.program("PROGRAM") else panic("PROGRAM isn't set") }
+
 // Finishes one limerick, looks at the collection and quits. Returns what's then saved.
 fn play(expected_size: Size, expected_text: Str) -> Collection {
-  program = settings.program("PROGRAM") else panic("PROGRAM isn't set")
-  pty.run(program, terminal => {
+  pty.run(program(), terminal => {
     var pane = tui.Pane.new(80, 24, 0)
     finish_limerick(terminal, edit pane)
     terminal.add("c".bytes)
@@ -47,6 +51,34 @@ fn play(expected_size: Size, expected_text: Str) -> Collection {
   saved
 }
 
+// Finishes a limerick in one folder, and opens the collection in another.
+fn play_in_two_folders(data_home: Setting) {
+  io.make_folders("start/first")
+  io.make_folders("start/second")
+  pty.run(program(), "start/first", data_home, terminal => {
+    var pane = tui.Pane.new(80, 24, 0)
+    finish_limerick(terminal, edit pane)
+    terminal.add("q".bytes)
+  })
+
+  pty.run(program(), "start/second", data_home, terminal => {
+    var pane = tui.Pane.new(80, 24, 0)
+    _ = wait_for(terminal, edit pane, shown => shown.contains("Press Space to begin"))
+    terminal.add("c".bytes)
+    shown = wait_for(terminal, edit pane, text => text.contains("Your collection"))
+    if not shown.contains(": 1 limerick,") {
+      panic("with {data_home}, it showed {shown.lines()[0]}")
+    }
+
+    terminal.add("q".bytes)
+  })
+
+  if not io.exists(file) { panic("with {data_home}, nothing was saved under HOME") }
+  if io.walk("start", _ => true).size != 2 {
+    panic("with {data_home}, it left files where it started")
+  }
+}
+
 // Its fourth line is in capitals, so that its poem is found the slow way.
 fn starry_limerick(number: Size) -> Limerick {
   poem = poems.all[number % poems.all.size]
@@ -57,6 +89,12 @@ fn starry_limerick(number: Size) -> Limerick {
 
 fn main() {
   io.make_folders("home")
+  relative_paths: List<Setting> = ["data", "./data", "../data", "~/.local/share"]
+  for data_home in relative_paths {
+    play_in_two_folders(data_home)
+    io.remove(file)
+  }
+
   _ = play(1, "of 18 poems")
   limericks = List.filled_by(large_size, at => starry_limerick(at))
   io.save(file, json.encode(Collection { limericks }))
