@@ -51,13 +51,19 @@ fn Collection.lacking(self, limericks: [Limerick]) -> Set<Limerick> {
   found
 }
 
-pub fn folder() -> Path {
-  settings.path("XDG_DATA_HOME/lastline")
+// Where the collection is kept.
+pub type Folder { path: Path }
+  // It's a full path, so the folder that the game is started from has no say in it.
+  claim @path.display().starts_with("/")
+
+pub fn folder() -> Folder {
+  path = settings.path("XDG_DATA_HOME/lastline")
     else settings.path("HOME/.local/share/lastline")
     else fail settings.invalid("HOME", "it isn't set")
+  Folder { path }
 }
 
-pub fn file_in(folder: Path) -> Path { "{folder}/collection.json" }
+pub fn file_in(folder: Folder) -> Path { "{folder.path}/collection.json" }
 
 // A file that can't be understood is a failure and not an empty collection, or a save would erase
 // it.
@@ -65,7 +71,7 @@ fn parse(contents: [u8]?) -> Collection {
   json.decode_saved<Collection>(contents else return Collection {})
 }
 
-pub fn load(folder: Path) -> Collection {
+pub fn load(folder: Folder) -> Collection {
   claim never uses files except [files.read]
 
   contents = io.read(file_in(folder)) catch io.Error { reason: :missing, .. } {
@@ -80,11 +86,11 @@ const longest_wait = 2s
 
 // Adds these to the file, and returns all that it then holds, which includes other games'
 // limericks.
-pub fn save(folder: Path, finished: [Limerick]) -> Collection {
+pub fn save(folder: Folder, finished: [Limerick]) -> Collection {
   claim if succeeds { result.has_all(finished) and io.update returned _ }
   claim never uses files except [io.make_folders, io.update]
 
-  io.make_folders(folder)
+  io.make_folders(folder.path)
   var latest = Collection {}
   io.update(file_in(folder), wait: longest_wait, contents => {
     // What's written has the new limericks, and all that the file had. So a file that can't be

@@ -4,14 +4,16 @@ import tasks
 
 with Fs, Disk, FileInfo, FileControl = FakeDisk.new()
 
+fn data_folder() -> Folder { Folder { path: "/data" } }
+
 fn limerick(ending: Str) -> Limerick { Limerick { lines: ["a", "b", "c", "d", ending], points: 7 } }
 
-fn endings() -> List<Text> { load("data").limericks.map(each => each.lines[4]) }
+fn endings() -> List<Text> { load(data_folder()).limericks.map(each => each.lines[4]) }
 
 test "limericks are kept in order, and once each" {
   expect endings().is_empty()
-  _ = save("data", [limerick("one"), limerick("two")])
-  expect save("data", [limerick("one"), limerick("three")]) == load("data")
+  _ = save(data_folder(), [limerick("one"), limerick("two")])
+  expect save(data_folder(), [limerick("one"), limerick("three")]) == load(data_folder())
   expect endings() == ["one", "two", "three"]
 }
 
@@ -22,22 +24,22 @@ test "a file that can't be understood is left alone" {
     `{"limericks":[{"lines":["a"],"points":1}]}`,
     `{"limericks":[],"newer":1}`,
   )
-  io.make_folders("data")
-  io.save("data/collection.json", contents)
-  expect load("data") fails json.Error { .. }
-  expect save("data", [limerick("one")]) fails json.Error { .. }
-  expect io.read_text("data/collection.json") == contents
+  io.make_folders("/data")
+  io.save("/data/collection.json", contents)
+  expect load(data_folder()) fails json.Error { .. }
+  expect save(data_folder(), [limerick("one")]) fails json.Error { .. }
+  expect io.read_text("/data/collection.json") == contents
 }
 
 test "games that save at the same time keep each other's limericks" {
-  _ = tasks.map(["one", "two", "three"], ending => save("data", [limerick(ending)]))
+  _ = tasks.map(["one", "two", "three"], ending => save(data_folder(), [limerick(ending)]))
   expect endings().sorted() == ["one", "three", "two"]
 }
 
 test "crashes, a failing disk and a power cut lose nothing that was saved" {
-  _ = save("data", [limerick("old")])
+  _ = save(data_folder(), [limerick("old")])
   is_saved = simulate(() => sim.with_crashes(() => {
-    _ = save("data", [limerick("new")]) catch _ { return false }
+    _ = save(data_folder(), [limerick("new")]) catch _ { return false }
     true
   }))
 

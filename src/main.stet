@@ -9,7 +9,7 @@ import system
 import terminal
 import extra/term_ui as ui
 import ./app { App }
-import ./collection
+import ./collection { Folder }
 import ./view
 
 // There's one way to write a file, and one way to count a limerick as saved.
@@ -22,7 +22,7 @@ data Options is cli.Cli {}
 // How long the program has to finish after a signal such as SIGTERM.
 const time_to_stop = 5s
 
-fn save(folder: Path, edit app: App) {
+fn save(folder: Folder, edit app: App) {
   // A limerick stops waiting only when the file has it. Otherwise there's a reason to show.
   claim before App.note_saved(_, latest) { last collection.save(_, _) returned latest }
   claim app.unsaved.is_empty() or app.save_problem is not none
@@ -42,14 +42,14 @@ fn save(folder: Path, edit app: App) {
 
 // Each new limerick is saved at once. After a failure the game goes on, and the save is tried again
 // with the next limerick and at the end.
-fn autosave(folder: Path, edit app: App) {
+fn autosave(folder: Folder, edit app: App) {
   if not app.unsaved.is_empty() and ui.after("save {app.unsaved.size}", 0ms) {
     save(folder, edit app)
   }
 }
 
 // Takes over the terminal, runs the view until it ends, and then puts the terminal back.
-fn run_on_screen(folder: Path, edit app: App) -> ui.Ending {
+fn run_on_screen(folder: Folder, edit app: App) -> ui.Ending {
   (ending, received) = terminal.full_screen(time_to_stop, screen => with ScreenIo = screen.io() {
     ui.run(
       edit app,
@@ -67,7 +67,7 @@ fn run_on_screen(folder: Path, edit app: App) -> ui.Ending {
 }
 
 // Returns the exit code.
-fn play(folder: Path, edit app: App) -> u8 {
+fn play(folder: Folder, edit app: App) -> u8 {
   // App's claims are about its methods, so they wouldn't notice a new App in place of this one.
   claim never uses App.new
 
