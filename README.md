@@ -59,7 +59,9 @@ It needs a terminal of at least 80 by 24.
 Backspace works whether your terminal sends byte 127 or byte 8 (Ctrl-H) for it.
 
 The collection is `collection.json` in `$XDG_DATA_HOME/lastline`, or else in
-`~/.local/share/lastline`.
+`$HOME/.local/share/lastline`. A variable that doesn't begin with `/`, such as `data` or a quoted
+`~/.local/share`, counts as not set. If neither can be used, the game says what's wrong with `HOME`
+and exits with 2. A collection that was saved under a relative path isn't read, moved or changed.
 
 ## What's proved
 A *finished line* is one whose stored stresses fill the pattern exactly, whose last word has the
@@ -130,6 +132,8 @@ screen shows what they decide, is only tested.
 - What a save writes has the new limericks and all that the file had. A file that can't be
   understood is never replaced, and nothing but a save writes a file. The reading and writing
   themselves are left to Stet's `io.update`, which is trusted.
+- The collection's folder is always a full path, which begins with `/`. Which variable it comes from,
+  and that its file is the same from any starting folder, is only tested.
 - That a save is tried and succeeds, and that the next run loads it, is only tested.
 
 ## What's checked as it runs

@@ -56,12 +56,22 @@ pub type Folder { path: Path }
   // It's a full path, so the folder that the game is started from has no say in it.
   claim @path.display().starts_with("/")
 
+// A variable that doesn't hold a full path counts as not set.
 pub fn folder() -> Folder {
-  path = settings.path("XDG_DATA_HOME/lastline")
-    else settings.path("HOME/.local/share/lastline")
-    else fail settings.invalid("HOME", "it isn't set")
+  if settings.path("XDG_DATA_HOME/lastline") is some(path) and is_full(path) {
+    return Folder { path }
+  }
+
+  path =
+    settings.path("HOME/.local/share/lastline") else fail settings.invalid("HOME", "it isn't set")
+  if not is_full(path) {
+    fail settings.invalid("HOME", "it isn't a full path, which begins with /")
+  }
+
   Folder { path }
 }
+
+fn is_full(path: Path) -> Bool { path.display().starts_with("/") }
 
 pub fn file_in(folder: Folder) -> Path { "{folder.path}/collection.json" }
 

@@ -1,5 +1,5 @@
 import sim
-import system { FakeDisk }
+import system { FakeDisk, FakeEnv }
 import tasks
 
 with Fs, Disk, FileInfo, FileControl = FakeDisk.new()
@@ -56,4 +56,22 @@ test "adding agrees with a plain list" (held: List<Ending>, finished: List<Endin
   collection.add(added)
   for each in added { model.push_unique(each) }
   expect collection.limericks == model
+}
+
+const settings_to_try: List<Text> = [
+  "", "/", "/a", "//a", "/./a", "/../a", "a", "a/b", ".", "././a", "../a", "~", "~/a", " /a",
+  "$HOME",
+]
+
+test "the folder is under the first of XDG_DATA_HOME and HOME that begins with a slash"
+    with Env = FakeEnv.new() {
+  (data_home, home) = (each(settings_to_try), each(settings_to_try))
+  Env.vars = Map.of_pairs([("XDG_DATA_HOME", data_home), ("HOME", home)])
+  if data_home.starts_with("/") {
+    expect folder().path.display() == "{data_home}/lastline".replace("/./", "/")
+  } else if home.starts_with("/") {
+    expect folder().path.display() == "{home}/.local/share/lastline".replace("/./", "/")
+  } else {
+    expect folder() fails settings.Invalid { .. }
+  }
 }

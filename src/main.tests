@@ -326,7 +326,7 @@ test "it says so if there's no terminal" with scenarios {
 }
 
 test "the terminal is put back after q or SIGTERM"
-    with Env = FakeEnv { vars: Map.of_pairs([("HOME", "home")]), arguments: [] },
+    with Env = FakeEnv { vars: Map.of_pairs([("HOME", "/home/ann")]), arguments: [] },
       Fs, Disk, FileInfo, FileControl = FakeDisk.new(),
       Log = FakeLog.new(),
       Signals = FakeSignals.new(),
