@@ -261,7 +261,7 @@ test "a damaged collection is reported, and left alone" with scenarios {
 }
 
 test "q quits, Ctrl-C isn't a success, and neither saves an unfinished line" with scenarios {
-  (key, exit_code) = each(("q", 0), ("\x03", 130))
+  (key, exit_code) = each(("q", 0), ("Q", 0), ("\x03", 130))
   at_home(() => {
     game = start_game()
     game.type_text(key)

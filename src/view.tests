@@ -698,3 +698,28 @@ test "on every screen, Backspace's two bytes do the same, and no other byte toss
   expect tossing == if visit is :running and cover is :nothing { [ctrl_h, backspace] } else { [] }
   expect scene.response_to(ctrl_h) == scene.response_to(backspace)
 }
+
+test "A and D steer and S hurries, but not during a pause" {
+  var game = Table()
+  _ = game.press("  ")
+  start = game.app.game.round.basket.left()
+  _ = game.press("A")
+  expect game.app.game.round.basket.left() == start - 4
+  _ = game.press("DD")
+  expect game.app.game.round.basket.left() == start + 4
+  _ = game.press("S")
+  expect game.app.rows_fallen == 1
+
+  paused = game.press(" ")
+  expect game.press(each("A", "D", "S")) == paused
+}
+
+test "C opens the collection and pauses, and closes it again" {
+  var game = Table()
+  expect game.press("  C").contains("Your collection")
+  expect game.press("C").contains("Paused")
+}
+
+test "Q quits from every screen" {
+  expect Scene(each(Visit.all), each(Cover.all)).response_to("Q").has_quit
+}
