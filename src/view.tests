@@ -659,11 +659,13 @@ test "byte 8 tosses nothing from an empty line, a pause or the collection, nor d
 
 type Cover = nothing | collection | too_small
 
-// One of the game's screens. If the words have begun to fall, there's one in the line.
+// One of the game's screens. If the words have begun to fall, there's one in the line. The
+// collection is long enough to scroll.
 type Scene { app: App, cover: Cover }
 
 fn Scene.new(visit: Visit, cover: Cover) -> Scene {
-  var game = Table()
+  limericks = List.filled_by(5, points => keepers_limerick("A gnu!", points))
+  var game = Table { ..Table(), app: App(1, Collection { limericks }) }
   game.visit(if visit is :paused { :running } else { visit })
   while game.app.mode is :running and game.app.game.round.line.words.is_empty() {
     _ = game.play_row(:catch_helpful)
@@ -675,7 +677,14 @@ fn Scene.new(visit: Visit, cover: Cover) -> Scene {
 }
 
 // What comes of pressing some keys, including what the screen may be hiding.
-type Response { screen: Text, mode: Mode, rows_fallen: Int, tossed: List<Text>, has_quit: Bool }
+type Response {
+  screen: Text,
+  mode: Mode,
+  basket: Int,
+  rows_fallen: Int,
+  tossed: List<Text>,
+  has_quit: Bool,
+}
 
 fn Scene.response_to(self, keys: Str) -> Response {
   columns = if @cover is :too_small { 79 } else { 80 }
@@ -684,6 +693,7 @@ fn Scene.response_to(self, keys: Str) -> Response {
   Response {
     screen,
     mode: game.app.mode,
+    basket: game.app.game.round.basket.left(),
     rows_fallen: game.app.rows_fallen,
     tossed: game.tossed(),
     has_quit: game.session.has_quit(),
@@ -722,4 +732,12 @@ test "C opens the collection and pauses, and closes it again" {
 
 test "Q quits from every screen" {
   expect Scene(each(Visit.all), each(Cover.all)).response_to("Q").has_quit
+}
+
+test "on every screen, each capital does just what its small letter does" {
+  scene = Scene(each(Visit.all), each(Cover.all))
+  differing = "abcdefghijklmnopqrstuvwxyz".char_list()
+    .map(letter => "{letter}")
+    .filter(key => scene.response_to(key.upper_ascii()) != scene.response_to(key))
+  expect differing == []
 }
