@@ -27,7 +27,7 @@
 12. A word is held back only if I tossed it in this poem.
 13. A word that I've tossed isn't dropped again in this poem, unless rule 5 needs it: nothing in the
     air keeps my stars within reach, and I've tossed every word that would.
-14. My keys work the same whichever byte my Backspace sends.
+14. My keys work the same with Caps Lock on or off, and whichever byte my Backspace sends.
 15. The folder that I start the game from never decides which collection I see or save to.
 
 ## Other rules

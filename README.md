@@ -56,7 +56,8 @@ It needs a terminal of at least 80 by 24.
 | Ctrl-Z | pause, and suspend until `fg` |
 | `q` | quit |
 
-Backspace works whether your terminal sends byte 127 or byte 8 (Ctrl-H) for it.
+Capitals work as small letters do, so Caps Lock makes no difference. Backspace works whether your
+terminal sends byte 127 or byte 8 (Ctrl-H) for it.
 
 The collection is `collection.json` in `$XDG_DATA_HOME/lastline`, or else in
 `$HOME/.local/share/lastline`. A variable that doesn't begin with `/`, such as `data` or a quoted
@@ -160,7 +161,8 @@ screen shows what they decide, is only tested.
   order of the poems, and the total score.
 - Which reason is given for a refused catch, and that its message fits under the sky. Likewise the
   message that a star is out of reach.
-- That Backspace's two bytes do the same on every screen, and that no other ASCII byte tosses a word.
+- That on every screen each capital does what its small letter does, Backspace's two bytes do the
+  same, and no other ASCII byte tosses a word.
 - That Ctrl-Z pauses, from every screen and from a real shell.
 - All that's drawn, including the text of a finished line. One test reads from the screen which
   words should be caught.

@@ -26,8 +26,13 @@ pub fn show(edit app: App) {
       play(edit app)
     }
 
-    if ui.is_pressed(:char('q'), help: "quit") { ui.quit() }
+    if is_letter_pressed('q', help: "quit") { ui.quit() }
   })
+}
+
+// A small letter, or its capital, which is what Caps Lock sends.
+fn is_letter_pressed(letter: Char, help: Str = "") -> Bool {
+  ui.is_pressed(:char(letter), help: help) or ui.is_pressed(:char(letter.upper_ascii()))
 }
 
 // Backspace sends byte 127 on most terminals, and on others byte 8, which is Ctrl-H.
@@ -50,9 +55,9 @@ fn play(edit app: App) {
   })
 
   if app.mode is :running {
-    if ui.is_pressed(:left, help: "run") or ui.is_pressed(:char('a')) { app.steer(:left) }
-    if ui.is_pressed(:right, help: "run") or ui.is_pressed(:char('d')) { app.steer(:right) }
-    if ui.is_pressed(:down, help: "hurry") or ui.is_pressed(:char('s')) { app.tick() }
+    if ui.is_pressed(:left, help: "run") or is_letter_pressed('a') { app.steer(:left) }
+    if ui.is_pressed(:right, help: "run") or is_letter_pressed('d') { app.steer(:right) }
+    if ui.is_pressed(:down, help: "hurry") or is_letter_pressed('s') { app.tick() }
     if is_backspace_pressed(help: "toss") { app.toss() }
 
     // Each row has a timer of its own, so the one after a hurried row gets its full time.
@@ -63,7 +68,7 @@ fn play(edit app: App) {
 
   // During play, the help has no room for this key.
   help = if app.mode is :running { "" } else { "collection" }
-  if ui.is_pressed(:char('c'), help: help) { app.open_collection() }
+  if is_letter_pressed('c', help: help) { app.open_collection() }
   ui.key_help()
 }
 
@@ -87,7 +92,7 @@ fn browse(edit app: App) {
   )
 
   if app.save_problem is some(reason) { ui.label("Not saved yet: {reason}", style: bad) }
-  if ui.is_pressed(:escape, help: "back") or ui.is_pressed(:char('c')) { app.close_collection() }
+  if ui.is_pressed(:escape, help: "back") or is_letter_pressed('c') { app.close_collection() }
   ui.key_help()
 }
 
