@@ -114,6 +114,12 @@ test "the poems are shuffled for each pass through them, and a loss doesn't cut 
   expect played[..count] != played[count..] and played[..3] != poems_played(8, 3)
 }
 
+test "no poem comes twice running in a sitting, and each run of 18 has them all" {
+  played = poems_played(u64(each(0..20)), 55)
+  for at in 1..played.size { expect played[at] != played[at - 1] }
+  for start in [0, 18, 36] { expect Set.of(played[start..start + 18]).size == 18 }
+}
+
 test "a limerick is the poem's four lines, the words that were caught and their points" {
   var game = Game(u64(each(0..5)))
   finish_round(edit game, :catch_helpful)
