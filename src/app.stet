@@ -36,6 +36,8 @@ pub type App {
   }
   // Only a toss or a new poem changes which words are tossed.
   claim every method except [toss, proceed] { @game.round.tossed == old @game.round.tossed }
+  // The poem stays until its round is over, and then gives way to a different one.
+  claim every method except [proceed] { @game.poem == old @game.poem }
 
 pub fn App.new(seed: u64, take collection: Collection) -> App {
   claim result.collection == collection
@@ -46,7 +48,7 @@ pub fn App.new(seed: u64, take collection: Collection) -> App {
 // Does whatever comes next: starts, pauses, resumes or turns to a new poem.
 pub fn App.proceed(edit self) {
   claim if old @mode is :round_over {
-    @game.round.tossed.is_empty()
+    @game.round.tossed.is_empty() and @game.poem.lines != (old @game.poem).lines
   } else {
     identical(@game, old @game)
   }

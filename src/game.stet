@@ -58,6 +58,9 @@ pub fn Game.advance(edit self) {
     :lost => is_fresh(@round) and @level == 0 and @score() == 0
   }
 
+  // After a win or a loss, the next poem is a different one.
+  claim if (old @round).outcome() is not :playing { @poem.lines != (old @poem).lines }
+
   match @round.outcome() {
     :playing => return
     :won => (@level, @earlier_points) = (@level + 1, @score())
