@@ -29,6 +29,7 @@
     air keeps my stars within reach, and I've tossed every word that would.
 14. My keys work the same with Caps Lock on or off, and whichever byte my Backspace sends.
 15. The folder that I start the game from never decides which collection I see or save to.
+16. Within a sitting, I never get the same poem twice running, whether I won or lost.
 
 ## Other rules
 - A word is caught if any of its letters touches the basket.
@@ -73,7 +74,7 @@
   needs a median of 40 rows at most. There are about as many hazards as before there were stars.
 - Words take 0.8 s to fall a row at first. Each limerick takes 0.05 s off that, down to 0.3 s.
   Each of the first nine also makes the sky more crowded, and then it stays that way.
-- All the poems come up, in a random order, before any is repeated.
+- Each run of 18 poems, counted from a sitting's first, has every poem once, in a random order.
 - Opening the collection, or making the terminal too small, pauses the game. Ctrl-Z suspends the
   program, and a game that was running comes back paused. Any other screen comes back as it was.
 - The collection holds the same limerick only once. A game in progress isn't saved.

@@ -118,6 +118,8 @@ screen shows what they decide, is only tested.
 
 **The game**
 - Each poem begins with an empty line, three hearts, two licenses and no tossed words.
+- Within a sitting, the next poem always differs from the last, after a win or a loss. That each run
+  of 18 has every poem once, in a random order, is only tested.
 - Going on after a win keeps the score, and after a loss resets it. That the score is the sum of
   your lines' points and bonuses is only tested.
 - A row's time is 0.8 s, less 0.05 s for each limerick, down to 0.3 s.
@@ -157,8 +159,8 @@ screen shows what they decide, is only tested.
 - That the pace can be kept up. A player who presses one key a row, which is one every 0.3 s at the
   fastest, wins each poem under the most crowded sky with no heart lost, and can do so with three
   stars.
-- That the keys and the timer reach the game, that more words fall as the sky's setting rises, the
-  order of the poems, and the total score.
+- That the keys and the timer reach the game, that more words fall as the sky's setting rises, and
+  the total score.
 - Which reason is given for a refused catch, and that its message fits under the sky. Likewise the
   message that a star is out of reach.
 - That on every screen each capital does what its small letter does, Backspace's two bytes do the

@@ -23,6 +23,12 @@ pub type Game {
 }
   // The line is judged for the poem that's showing, under the sky that its level calls for.
   claim is_for(@round, @poem) and @round.crowding == crowding(@level)
+  // No poem is in the deck twice, and the one that's showing isn't in it at all.
+  claim are_all_different(@deck + [@poem])
+
+spec fn are_all_different(some_poems: [Poem]) -> Bool {
+  some_poems.all_distinct(poem => poem.lines)
+}
 
 spec fn is_for(round: Round, poem: Poem) -> Bool {
   if poem.puzzle() returns puzzle { identical(round.line.puzzle, puzzle) }
@@ -39,7 +45,7 @@ pub fn Game.new(seed: u64) -> Game {
   claim is_fresh(result.round) and result.level == 0 and result.score() == 0
 
   var rng = random.new(seed), deck = List<Poem>()
-  poem = draw(edit deck, edit rng)
+  poem = draw(edit deck, none, edit rng)
   round = start_round(poem, 0, rng.next())
   Game { poem, round, level: 0, earlier_points: 0, deck, rng }
 }
@@ -67,7 +73,7 @@ pub fn Game.advance(edit self) {
     :lost => (@level, @earlier_points) = (0, 0)
   }
 
-  @poem = draw(edit @deck, edit @rng)
+  @poem = draw(edit @deck, @poem, edit @rng)
   @round = start_round(@poem, @level, @rng.next())
 }
 
@@ -119,10 +125,27 @@ pub proof fn sky_fills_up(earlier: Size, later: Size) {
   claim if earlier < 9 { crowding(earlier) < crowding(later) }
 }
 
-fn draw(edit deck: List<Poem>, edit rng: Rng) -> Poem {
+// Takes the poem that follows `previous` from the end of the deck.
+fn draw(edit deck: List<Poem>, previous: Poem?, edit rng: Rng) -> Poem {
+  proved require if previous is some(poem) {
+    are_all_different(deck + [poem])
+  } else {
+    deck.is_empty()
+  }
+
+  claim result.lines != previous?.lines and are_all_different(deck + [result])
+
   if deck.is_empty() {
     deck = poems.all
     rng.shuffle(edit deck)
+    proof permutation_distinct(deck, poems.all, poem => poem.lines)
+
+    // Shuffling again leaves all the other orders equally likely.
+    while deck.last()?.lines == previous?.lines {
+      invariant are_all_different(deck)
+
+      rng.shuffle(edit deck)
+    }
   }
 
   deck.pop() else panic("there are no poems")

@@ -120,6 +120,25 @@ test "no poem comes twice running in a sitting, and each run of 18 has them all"
   for start in [0, 18, 36] { expect Set.of(played[start..start + 18]).size == 18 }
 }
 
+// This draws the poems without playing them, so that it can afford many sittings.
+test "each poem comes first, 19th and 20th about as often as any other" {
+  var counts = Map<(Int, Text), Int>()
+  for seed in 0..1800 {
+    var rng = random.new(u64(seed)), deck = List<Poem>(), previous: Poem? = none
+    for place in 1..=20 {
+      poem = draw(edit deck, previous, edit rng)
+      counts.increment((place, poem.lines[0]))
+      previous = poem
+    }
+  }
+
+  for place in [1, 19, 20] {
+    for poem in poems.all {
+      expect 60 <= (counts.get((place, poem.lines[0])) else 0) <= 140
+    }
+  }
+}
+
 test "a limerick is the poem's four lines, the words that were caught and their points" {
   var game = Game(u64(each(0..5)))
   finish_round(edit game, :catch_helpful)
