@@ -2,6 +2,7 @@ import random
 import /test/referee
 import ./dropper
 import ./line { Line }
+import ./samples { limerick_for }
 
 fn keepers(ending: Str) -> Limerick {
   Limerick {
@@ -28,9 +29,28 @@ test stars_for {
   "So he hugged a vicar!"                  => 2
   "... “So,she—LLAMA!”"                    => 3
   "'She' was\tllama-like"                  => 3
+  "'She tickled the llama with glue!'"     => 3
+  "So she tickled a llama-like gnu!"       => 3
+  "She'd tickled the llama with glue!"     => 2
   "She'd got the llama’s shoe"             => 1
   "Sheé met llama2"                        => 1
   ""                                       => 1
+}
+
+fn witchs_stars(ending: Str) -> Int { stars_of(limerick_for("A witch", ending)) }
+
+test witchs_stars {
+  "So she took the owl's chair!"       => 2
+  "So she took the owl’s chair!"       => 2
+  "So she took the witch's chair!"     => 2
+  "So she took the owls' chair!"       => 3
+  "So she took the 'owls' to a chair!" => 3
+}
+
+test "an apostrophe makes no difference in the first four lines" {
+  var limerick = limerick_for("A pirate", "So he sat on a shoe!")
+  limerick.lines[0] = "A pirate who {each("hadnt", "hadn’t", "had'n't")} a crew"
+  expect stars_of(limerick) == 2
 }
 
 test "a limerick has no stars if any of its first four lines is reworded" {

@@ -3,6 +3,7 @@ import unicode
 import ./collection { Collection }
 import ./player { Aim }
 import ./poems
+import ./samples { limerick_for }
 import ./sky
 import ./words { Word }
 
@@ -323,13 +324,17 @@ test "Ctrl-Z pauses a running game as Space does, and leaves any other screen as
   expect game.press(ctrl_z) == expected
 }
 
-// A new game that's waiting to start on the keeper's poem.
-fn keepers_game(take limericks: List<Limerick> = [], first_seed: u64 = 0) -> Table {
+// A new game that's waiting to start on the poem with this opening.
+fn game_at(opening: Str, take limericks: List<Limerick>, first_seed: u64 = 0) -> Table {
   var seed = first_seed
-  while not Table(seed).app.game.poem.lines[0].starts_with("A keeper") { seed += 1 }
+  while not Table(seed).app.game.poem.lines[0].starts_with(opening) { seed += 1 }
   var game = Table { ..Table(), app: App(seed, Collection { limericks }) }
   _ = game.press(" ")
   game
+}
+
+fn keepers_game(take limericks: List<Limerick> = [], first_seed: u64 = 0) -> Table {
+  game_at("A keeper", limericks, first_seed)
 }
 
 // Catches the word that's about to land if it's wanted, and otherwise dodges it.
@@ -435,9 +440,7 @@ test "a story word bounces like any other, and a loss shows an ending with the s
 }
 
 fn keepers_limerick(ending: Str, points: Size) -> Limerick {
-  poem = poems.all.first_where(each => each.lines[0].starts_with("A keeper")) else panic("no poem")
-  [first, second, third, fourth] = poem.lines
-  Limerick { lines: [first, second, third, fourth, ending], points }
+  limerick_for("A keeper", ending, points)
 }
 
 fn older_limericks() -> List<Limerick> {
@@ -458,6 +461,14 @@ test "the collection shows each limerick's stars beside its points" {
 
 fn shows_best(screen: Str, ending: Str, summary: Str) -> Bool {
   screen.lines()[16].contains("Your best ending: {summary}") and screen.lines()[17].contains(ending)
+}
+
+test "a possessive earns no star in the collection, its count of poems or the best ending" {
+  ending = "So she took the owl's chair!"
+  var game = game_at("A witch", [limerick_for("A witch", ending, 9)])
+  expect shows_best(game.press(""), ending, "★★☆ 9 points")
+  screen = game.press("c")
+  expect screen.contains("three stars for 0 of 18 poems") and screen.contains("9 points  ★★☆")
 }
 
 // Loses each poem, until the keeper's is waiting to start again.
