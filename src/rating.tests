@@ -84,3 +84,57 @@ test "a line's text has the stars that it earned in play" {
 }
 
 test "any last line has a star or more" (ending: Text) { expect stars_for(ending) >= 1 }
+
+type Spelling = so | he | she | story(u8)
+
+table Apostrophe | mark: Str {
+  straight       | "'"
+  closing        | "’"
+  opening        | "‘"
+}
+
+table Spacing | text: Str {
+  space       | " "
+  comma       | ", "
+  dash        | "—"
+  quote       | " ' "
+}
+
+// A word of a reworded line. It's spelled as "so", "he", "she" or one of the story words, and may
+// have an apostrophe at either end or inside it.
+type Reworded {
+  spelling: Spelling,
+  is_in_capitals: Bool,
+  before: Apostrophe?,
+  inside: (Apostrophe, u8)?,
+  after: Apostrophe?,
+  spacing: Spacing,
+}
+
+fn Reworded.written(self, poem: Poem) -> Text {
+  story = poem.story.words().list()
+  var word: Text = match @spelling {
+    :so => "so"
+    :he => "he"
+    :she => "she"
+    :story(choice) => story[choice % story.size]
+  }
+
+  if @is_in_capitals { word = word.upper_ascii() }
+  if @inside is some((apostrophe, choice)) {
+    word.insert(1 + choice % (word.size - 1), apostrophe.mark)
+  }
+
+  "{@before?.mark else ""}{word}{@after?.mark else ""}{@spacing.text}"
+}
+
+test "a word counts toward a star unless there's an apostrophe inside it" (
+  choice: u8,
+  words: List<Reworded>,
+) {
+  poem = poems.all[choice % poems.all.size]
+  has_hero = words.first_items(2).any(word => word.spelling is :he | :she and word.inside is none)
+  has_story = words.any(word => word.spelling is :story(_) and word.inside is none)
+  ending = words.map(word => word.written(poem)).join("")
+  expect stars_of(limerick_for(poem.lines[0], ending)) == 1 + Int(has_hero) + Int(has_story)
+}
