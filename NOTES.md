@@ -79,9 +79,12 @@
   program, and a game that was running comes back paused. Any other screen comes back as it was.
 - The collection holds the same limerick only once. A game in progress isn't saved.
 - A limerick's stars aren't saved. They go by its text, in whole words and ignoring capitals and
-  punctuation, in all five lines. One whose first four lines match no poem has none. An apostrophe
-  is dropped, so "llama's" and "she'd" earn no star. Any other punctuation separates words, so
-  "llama-like" does earn one.
+  punctuation, in all five lines. One whose first four lines match no poem has none. In those lines
+  ' and ’ are dropped, so "hadnt" matches "hadn't".
+- In the last line, a word with an apostrophe inside it is one word, and is never a story word, "he"
+  or "she". So "owl's" and "she'd" earn no star. An apostrophe at either end is just punctuation, so
+  "owls'" does earn one. Straight and curly ones (', ’ and ‘) are alike. Any other punctuation
+  separates words, so "llama-like" earns one too.
 - My best ending for a poem has the most stars, then the most points, and then is the oldest.
 - A collection of 100,000 limericks causes no wait over stars or best endings that I'd notice.
 - A limerick that's deleted or reworded by hand during a game comes back at the next save, since a

@@ -5,8 +5,8 @@ import ./collection { Limerick }
 import ./poems { Poem }
 import ./stars { Merit, Stars, Tally, names_hero }
 
-// The words of a line, with no capitals or punctuation, and one space between each and the next. An
-// apostrophe doesn't split a word.
+// One of the first four lines, as it's matched to a poem's: with no capitals or punctuation, and
+// one space between each word and the next. So "hadn't" matches "hadnt".
 fn plain(line: Str) -> Text {
   var found = Text(), has_gap = false
   found.reserve(line.size)
@@ -50,9 +50,19 @@ pub fn poem_of(limerick: Limerick) -> read Poem? {
   poems.all[number]
 }
 
+fn is_apostrophe(character: Char) -> Bool { character is '\'' | '’' | '‘' }
+
+// An apostrophe inside a word stays there, so "owl's" isn't "owls". One at either end is only
+// punctuation.
 pub fn stars_of_ending(poem: Poem, last_line: Str) -> Stars {
   var tally = Tally {}
-  for word in plain(last_line).words() {
+  lowered = unicode.lower_simple(last_line)
+  for piece in unicode.split_where(
+    lowered,
+    each => not is_in_word(each) and not is_apostrophe(each),
+  ) {
+    word = unicode.trim_where(piece, is_apostrophe)
+    if word.is_empty() { continue }
     tally = tally.after(Merit { is_hero: names_hero(word), is_story: poem.story.words().has(word) })
   }
 
