@@ -1,12 +1,5 @@
 # Notes
 
-## Open questions about the spec
-- **Should a tossed word come back when no other word would do?** The ticket says to stop dropping
-  it, but rule 5 needs a word in the air that keeps my stars within reach. If I toss "she" from "so
-  she", only "she" keeps three stars. Rule 5 wins, so "she" falls again, as rule 13 allows. The
-  other choice is to let such a toss cost the star, which would change rule 9. Even then a tossed
-  word would have to fall when nothing else could finish the line, as SPEC.md requires.
-
 ## Rules that must always hold
 1. My line is accepted only if its stored stresses fill the pattern exactly, its last word rhymes,
    and it's a sentence by the game's grammar.
@@ -45,10 +38,13 @@
 - Tossing a word takes back its points. It costs no heart, and neither costs nor returns a license.
   If nothing in the air would then keep my stars within reach, a word that does is put in the top
   row, in place of any that's there.
+- A toss never costs a star that's within reach, so a tossed word still comes back when I need it.
+  If I toss "she" from "so she", only "she" keeps three stars, and it falls again.
 - Any number of words can be tossed, and other words fall in their place, so the sky is no emptier
   while any word is left. Until I toss one, the sky's odds are unchanged.
-- A copy of a tossed word that's already in the air comes down as usual, and one that's earlier in
-  my line stays there. Catching a tossed word is like any catch, and it still counts as tossed.
+- A copy of a tossed word that's already in the air comes down as usual, though one in the top row
+  may give way to a word that keeps my stars within reach. One that's earlier in my line stays
+  there. Catching a tossed word is like any catch, and it still counts as tossed.
 - Only Backspace tosses a word, and not while my line is empty or the game is paused. My tosses last
   until the next poem, whether I win or lose, and aren't saved.
 - The stars within reach, the row that names the next parts of speech, and the ending that's shown
