@@ -135,8 +135,8 @@ screen shows what they decide, is only tested.
 - What a save writes has the new limericks and all that the file had. A file that can't be
   understood is never replaced, and nothing but a save writes a file. The reading and writing
   themselves are left to Stet's `io.update`, which is trusted.
-- The collection's folder is always a full path, which begins with `/`. Which variable it comes from,
-  and that its file is the same from any starting folder, is only tested.
+- The collection's folder is always a full path, which begins with `/`. Which variable it comes
+  from, and that its file is the same from any starting folder, are only tested.
 - That a save is tried and succeeds, and that the next run loads it, is only tested.
 
 ## What's checked as it runs

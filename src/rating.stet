@@ -57,10 +57,8 @@ fn is_apostrophe(character: Char) -> Bool { character is '\'' | '’' | '‘' }
 pub fn stars_of_ending(poem: Poem, last_line: Str) -> Stars {
   var tally = Tally {}
   lowered = unicode.lower_simple(last_line)
-  for piece in unicode.split_where(
-    lowered,
-    each => not is_in_word(each) and not is_apostrophe(each),
-  ) {
+  pieces = unicode.split_where(lowered, each => not is_in_word(each) and not is_apostrophe(each))
+  for piece in pieces {
     word = unicode.trim_where(piece, is_apostrophe)
     if word.is_empty() { continue }
     tally = tally.after(Merit { is_hero: names_hero(word), is_story: poem.story.words().has(word) })
