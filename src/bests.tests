@@ -1,3 +1,5 @@
+import ./samples { limerick_for }
+
 table Ending   | text: Str                  | stars: Int {
   plain        | "A goat!"                  | 1
   other_plain  | "A gnu!"                   | 1
@@ -11,16 +13,16 @@ table Ending   | text: Str                  | stars: Int {
 type Pick = Int where 0 <= it <= 2
 type Entry { poem: Pick, ending: Ending, points: Pick }
 
-fn limerick_of(entry: Entry) -> Limerick {
-  [first, second, third, fourth] = poems.all[entry.poem].lines
-  opening: Text = if entry.poem == 2 { "Reworded" } else { first }
-  Limerick { lines: [opening, second, third, fourth, entry.ending.text], points: entry.points }
-}
-
 test "the best has the most stars, then the most points, and then is the oldest" (
   entries: List<Entry>,
 ) {
-  bests = Bests(Collection { limericks: entries.map(entry => limerick_of(entry)) })
+  limericks = entries.map(entry => {
+    var limerick = limerick_for(poems.all[entry.poem].lines[0], entry.ending.text, entry.points)
+    if entry.poem == 2 { limerick.lines[0] = "Reworded" }
+    limerick
+  })
+
+  bests = Bests(Collection { limericks })
   ranked = entries.sorted_by(entry => (-entry.ending.stars, -entry.points))
   for at in 0..2 {
     expected = ranked.first_where(entry => entry.poem == at).map(entry => Best {

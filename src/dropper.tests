@@ -2,14 +2,11 @@ import /test/referee
 import ./player
 import ./poems
 import ./round { Round }
+import ./samples { empty_line }
 import ./sky
 
-fn empty_line() -> Line {
-  Line.start(poems.all[0].puzzle()) else panic("it can't be finished")
-}
-
 test "the five linking verbs get half as much between them as each other kind of verb gets" {
-  line = empty_line()
+  line = empty_line(poems.all[0])
   verbs = line.puzzle.words.filter(word => word.kind.part is :verb and not word.is_story)
   var rng = random.new(1), linking = 0
   for _ in 0..1000 {
@@ -21,14 +18,14 @@ test "the five linking verbs get half as much between them as each other kind of
 }
 
 test "a near miss is the right kind of word" {
-  spellings = near_misses(empty_line()).map(word => word.spelling())
+  spellings = near_misses(empty_line(poems.all[0])).map(word => word.spelling())
 
   // Both are off the beat, but only an adjective can begin a line.
   expect spellings.has("purple") and not spellings.has("tickled")
 }
 
 test "every word that isn't tossed still falls, however many others are" {
-  line = empty_line()
+  line = empty_line(poems.all[0])
   var rng = random.new(1)
   for left in line.puzzle.words.chunks(8) {
     tossed = Set.of(line.puzzle.words.filter(word => not left.has(word)))
@@ -49,7 +46,7 @@ type Play { words: List<Word>, rows: Int, hazards: Int }
 fn play_all(wants: fn(Line, Word) -> Bool) -> List<Play> {
   var plays = List<Play>()
   for poem in poems.all {
-    line = Line.start(poem.puzzle()) else panic("it can't be finished")
+    line = empty_line(poem)
     for _ in 0..20 {
       var round = Round(line, 25, u64(plays.size)), rows = 0, hazards = 0
       while round.outcome() is :playing {
@@ -94,7 +91,7 @@ test "a player who holds out for three stars gets them, in a median of 40 rows a
 }
 
 test "every story word falls, where it would keep three stars within reach" {
-  start = Line.start(each(poems.all).puzzle()) else panic("it can't be finished")
+  start = empty_line(each(poems.all))
   var unseen = start.puzzle.words.filter(word => word.is_story), rng = random.new(1)
   for _ in 0..1000 {
     if unseen.is_empty() { break }

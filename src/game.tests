@@ -71,28 +71,19 @@ test "the ending that's suggested keeps the player's words, and has the stars in
   expect referee.stars(ending.words) == player.referee_of(ending).most_stars(ending.words[..2])
 }
 
-// How many of 1,000 rows bring a word to a player who dodges them all.
-fn words_seen(game: Game) -> Int {
-  var round = copy game.round, count = 0
-  for _ in 0..1000 {
-    play_row(edit round, :dodge)
-    if round.sky.drops[0] is not none { count += 1 }
-  }
-
-  count
-}
-
 test "more words fall after every third limerick, up to the ninth" {
-  var game = Game(6)
-  for _ in 0..3 {
-    before = words_seen(game)
-    for _ in 0..3 {
-      finish_round(edit game, :catch_helpful)
-      game.advance()
+  var game = Game(6), counts = List<Int>()
+  for level in 0..=9 {
+    if level % 3 == 0 {
+      var round = copy game.round
+      counts.push(player.watch(edit round, 1000).size)
     }
 
-    expect words_seen(game) >= before + 50
+    finish_round(edit game, :catch_helpful)
+    game.advance()
   }
+
+  for at in 1..4 { expect counts[at] >= counts[at - 1] + 50 }
 }
 
 // The first lines of the poems that come up, for a player who wins some and loses others.

@@ -1,3 +1,4 @@
+import ./samples { word_spelled }
 import ./vocabulary
 
 fn parse(kinds: [Kind]) -> Phrase? {
@@ -99,7 +100,7 @@ test "which nouns and articles can follow a linking verb, wherever it is in a li
     ("felt", any_thing),
   )
 
-  word = vocabulary.all.first_where(each => each.spelling() == spelling) else panic("no such word")
+  word = word_spelled(spelling, vocabulary.all)
   reached = with_modifiers(Phrase.all().filter_map(phrase => phrase.after(word.kind)))
   allowed = Kind.all.filter(
     kind => kind.part is :noun | :article and reached.any(phrase => phrase.after(kind) is not none)

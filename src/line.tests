@@ -2,21 +2,10 @@ import random
 import ./player { referee_of }
 import ./poems
 import ./puzzle { Goal }
-
-// Catches these words in the poem that begins this way.
-fn line_of(opening: Str, spellings: Str) -> Line {
-  poem = poems.all.first_where(each => each.lines[0].starts_with(opening)) else panic("no poem")
-  var line = Line.start(poem.puzzle()) else panic("it can't be finished")
-  for spelling in spellings.words() { expect line.add(find(line, spelling)) is none }
-  line
-}
+import ./samples { empty_line, line_for, word_for }
 
 // Its last line goes da DUM da da DUM da da DUM.
-fn moon_line(spellings: Str) -> Line { line_of("There was an old man from the moon", spellings) }
-
-fn find(line: Line, spelling: Str) -> Word {
-  line.puzzle.words.first_where(word => word.spelling() == spelling) else panic("no {spelling}")
-}
+fn moon_line(spellings: Str) -> Line { line_for("There was an old man from the moon", spellings) }
 
 test "a line is accepted at its last beat" {
   expect not moon_line("and galloped away with a").is_accepted()
@@ -39,13 +28,14 @@ test "plain English that scans and rhymes is accepted" {
     ("A sleepwalking", "a bucket of custard turned red"),
   )
 
-  expect line_of(opening, spellings).is_accepted()
+  expect line_for(opening, spellings).is_accepted()
 }
 
 // Whether the game takes each of these words in turn, and they finish the line.
 fn wins(opening: Str, spellings: Str) -> Bool {
-  var line = line_of(opening, "")
-  spellings.words().all(spelling => line.add(find(line, spelling)) is none) and line.is_accepted()
+  var line = line_for(opening)
+  spellings.words().all(spelling => line.add(word_for(line, spelling)) is none)
+    and line.is_accepted()
 }
 
 test "nobody seemed or looked a thing that doesn't begin with a" {
@@ -74,7 +64,7 @@ test "the other uses of such verbs win" {
     ("A duchess", "she became the enormous baboon", 154),
   )
 
-  expect wins(opening, spellings) and line_of(opening, spellings).points() == points
+  expect wins(opening, spellings) and line_for(opening, spellings).points() == points
 }
 
 test "a verb takes its object, and a noun doesn't pass for an adjective" {
@@ -83,12 +73,12 @@ test "a verb takes its object, and a noun doesn't pass for an adjective" {
 
   // Only as an adjective could it lead on, to "old spoon".
   var tickled = moon_line("he tickled a")
-  expect tickled.add(find(tickled, "penguin")) == :dead_end
+  expect tickled.add(word_for(tickled, "penguin")) == :dead_end
 }
 
 test "a word that's refused leaves the line as it was" {
   var line = moon_line("and galloped away with a")
-  expect line.add(find(line, "goat")) == :no_rhyme
+  expect line.add(word_for(line, "goat")) == :no_rhyme
   expect line.written() == "And galloped away with a!" and line.position.beat == 7
 }
 
@@ -130,7 +120,7 @@ test "any run of helpful words ends in a line that scans and rhymes" (
   choices: [u16; 10],
 ) {
   poem = poems.all[number % poems.all.size]
-  var line = Line.start(poem.puzzle()) else panic("it can't be finished")
+  var line = empty_line(poem)
   for choice in choices {
     if line.is_accepted() { break }
     helpful = line.puzzle.helpful_words(line.position)
@@ -145,7 +135,7 @@ test "any run of helpful words ends in a line that scans and rhymes" (
 }
 
 test "the game and the referee agree on every word, at each step of a line" {
-  var line = Line.start(each(poems.all).puzzle()) else panic("it can't be finished")
+  var line = empty_line(each(poems.all))
   referee = referee_of(line)
   var rng = random.new(1)
   while not referee.accepts(line.words) {
@@ -158,7 +148,7 @@ test "the game and the referee agree on every word, at each step of a line" {
 }
 
 test "the game and the referee agree on the stars within reach, at each step of a line" {
-  var line = Line.start(each(poems.all).puzzle()) else panic("it can't be finished")
+  var line = empty_line(each(poems.all))
   referee = referee_of(line)
   var rng = random.new(each(0..3))
   expect line.stars_in_reach() == 3
@@ -191,6 +181,6 @@ fn misfits(line: Line) -> List<Text> {
 }
 
 test "every story word can stand in a three-star line" {
-  line = Line.start(each(poems.all).puzzle()) else panic("it can't be finished")
+  line = empty_line(each(poems.all))
   expect misfits(line) == []
 }

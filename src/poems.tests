@@ -1,5 +1,6 @@
 import ./ear
 import ./puzzle { Position }
+import ./samples { poem_for }
 
 fn spellings_in(line: Str) -> List<Text> {
   line.words().map(word => word.trim_chars(ascii_set(".,!?;:\"")).lower_ascii())
@@ -90,10 +91,6 @@ test "every poem can be finished, with a choice of first words" {
 
 fn story_words(poem: Poem) -> List<Word> { poem.words().filter(word => word.is_story) }
 
-fn poem_about(opening: Str) -> Poem {
-  all.first_where(poem => poem.lines[0].starts_with(opening)) else panic("no poem")
-}
-
 test "a poem has eight nouns, verbs and adjectives of its own, with three from its four lines" {
   poem = each(all)
   story = story_words(poem)
@@ -104,7 +101,7 @@ test "a poem has eight nouns, verbs and adjectives of its own, with three from i
 }
 
 test "the keeper's story words" {
-  expect story_words(poem_about("A keeper")).map(word => word.shown).sorted()
+  expect story_words(poem_for("A keeper")).map(word => word.shown).sorted()
     == ["BUBbles", "BUBbly", "KEEPer", "LATHered", "LLAma", "SLIPPED", "SLOPE", "SOAP"]
 }
 
@@ -116,7 +113,7 @@ test "a reserved word is in one story, and a common word is in one at most" {
 
 // Whether the word is a story word in this poem, or none if it doesn't fall there.
 fn is_story_in(opening: Str, shown: Str) -> Bool? {
-  poem_about(opening).words().first_where(word => word.shown == shown)?.is_story
+  poem_for(opening).words().first_where(word => word.shown == shown)?.is_story
 }
 
 test is_story_in {

@@ -1,23 +1,25 @@
 import random
 import /test/referee
 import ./dropper
-import ./line { Line }
-import ./samples { limerick_for }
+import ./samples { empty_line, limerick_for, poem_for }
 
-fn keepers(ending: Str) -> Limerick {
-  Limerick {
+// The lines are written out, as they are in a player's file, so this fails if the poem is reworded.
+test "a saved limerick is matched to its poem" {
+  limerick = Limerick {
     lines: [
       "A keeper who worked at the zoo",
       "Gave a llama a bubbly shampoo.",
       "She slipped on the soap,",
       "Shot away down a slope,",
-      ending,
+      "So she tickled the llama with glue!",
     ],
-    points: 7,
+    points: 128,
   }
+
+  expect poem_of(limerick) == poem_for("A keeper") and stars_of(limerick) == 3
 }
 
-fn stars_for(ending: Str) -> Int { stars_of(keepers(ending)) }
+fn stars_for(ending: Str) -> Int { stars_of(limerick_for("A keeper", ending)) }
 
 test stars_for {
   "She politely adopted a gnu!"            => 2
@@ -54,14 +56,14 @@ test "an apostrophe makes no difference in the first four lines" {
 }
 
 test "a limerick has no stars if any of its first four lines is reworded" {
-  var limerick = keepers("So she tickled the llama with glue!")
+  var limerick = limerick_for("A keeper", "So she tickled the llama with glue!")
   at = each(0..4)
   limerick.lines[at] = each("", "{limerick.lines[at]} again", poems.all[0].lines[at])
   expect stars_of(limerick) == 0
 }
 
 test "capitals and punctuation don't matter in the first four lines either" {
-  var limerick = keepers("So she tickled the llama with glue!")
+  var limerick = limerick_for("A keeper", "So she tickled the llama with glue!")
   at = each(0..4)
   limerick.lines[at] = "  {limerick.lines[at].upper_ascii().replace(",", "")}!"
   expect stars_of(limerick) == 3
@@ -69,7 +71,7 @@ test "capitals and punctuation don't matter in the first four lines either" {
 
 test "a line's text has the stars that it earned in play" {
   poem = each(poems.all)
-  start = Line.start(poem.puzzle()) else panic("it can't be finished")
+  start = empty_line(poem)
   var rng = random.new(1)
   for _ in 0..20 {
     var line = copy start
@@ -77,9 +79,7 @@ test "a line's text has the stars that it earned in play" {
       _ = line.add(dropper.mixed(line, [], Set(), edit rng) else panic("there are no words"))
     }
 
-    [first, second, third, fourth] = poem.lines
-    limerick = Limerick { lines: [first, second, third, fourth, line.written()], points: 0 }
-    expect stars_of(limerick) == referee.stars(line.words)
+    expect stars_of(limerick_for(poem.lines[0], line.written())) == referee.stars(line.words)
   }
 }
 

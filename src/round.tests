@@ -1,12 +1,15 @@
 import /test/referee
 import ./player { Aim, play_row, referee_of }
 import ./poems
+import ./samples { empty_line, line_for, word_for }
 import ./wording
 
+// The numbers go round the poems, so that any will do.
 fn start(number: Size, seed: u64, crowding: Percent = 50) -> Round {
-  poem = poems.all[number % poems.all.size]
-  Round(Line.start(poem.puzzle()) else panic("it can't be finished"), crowding, seed)
+  Round(empty_line(poems.all[number % poems.all.size]), crowding, seed)
 }
+
+fn start_poem(opening: Str) -> Round { Round(line_for(opening), 50, 1) }
 
 fn play_until(edit round: Round, aim: Aim, is_done: fn(Round) -> Bool) {
   for _ in 0..150 {
@@ -90,19 +93,10 @@ test "tossing a word costs no heart, and a finished line keeps its words" {
   expect round.outcome() is :won
 }
 
-fn start_poem(opening: Str) -> Round {
-  start(poems.all.find_where(poem => poem.lines[0].starts_with(opening)) else panic("no poem"), 1)
-}
-
-fn find(round: Round, spelling: Str) -> Word {
-  round.line.puzzle.words.first_where(word => word.spelling() == spelling)
-    else panic("no {spelling}")
-}
-
 // Lands each of these words in the basket, and returns what's said of the last.
 fn catch_words(edit round: Round, spellings: Str) -> Text {
   for spelling in spellings.words() {
-    word = find(round, spelling)
+    word = word_for(round.line, spelling)
     round.sky = Sky.new()
     round.sky.release(word, edit round.rng)
     for _ in 1..sky.rows { _ = round.sky.fall() }
@@ -176,9 +170,9 @@ test "a toss replaces the top row's word only if no word in the air keeps the st
   var round = start_poem("A keeper")
   _ = catch_words(edit round, "so she tickled the walrus")
   round.sky = Sky.new()
-  round.sky.release(find(round, in_air), edit round.rng)
+  round.sky.release(word_for(round.line, in_air), edit round.rng)
   _ = round.sky.fall()
-  round.sky.release(find(round, "with"), edit round.rng)
+  round.sky.release(word_for(round.line, "with"), edit round.rng)
 
   round.toss()
   [lower, upper] = round.sky.words() else panic("there should be two words")
@@ -201,8 +195,9 @@ test "a tossed word isn't dropped again, whether it would help or be a hazard" {
   count = each(1, 2)
   for _ in 0..count { round.toss() }
   dropped = player.watch(edit round, 3000)
-  expect not dropped.has(find(round, "llama")) and dropped.has(find(round, "keeper"))
-  expect dropped.has(find(round, "the")) == (count == 1)
+  expect not dropped.has(word_for(round.line, "llama"))
+    and dropped.has(word_for(round.line, "keeper"))
+  expect dropped.has(word_for(round.line, "the")) == (count == 1)
 }
 
 test "a tossed word that's also earlier in the line stays there" {
@@ -210,12 +205,12 @@ test "a tossed word that's also earlier in the line stays there" {
   _ = catch_words(edit round, "so the bubbles adopted the")
   round.toss()
   expect round.line.written() == "So the bubbles adopted!"
-  expect not player.watch(edit round, 500).has(find(round, "the"))
+  expect not player.watch(edit round, 500).has(word_for(round.line, "the"))
 }
 
 test "a tossed word that alone keeps the stars falls one copy at a time, until it's caught" {
   var round = start_poem("A keeper")
-  she = find(round, "she")
+  she = word_for(round.line, "she")
   _ = catch_words(edit round, "so she")
   round.sky = Sky.new()
   round.toss()

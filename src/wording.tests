@@ -2,13 +2,14 @@ import random
 import ./board
 import ./player
 import ./poems
+import ./samples { empty_line, line_for, word_for }
 import ./sky
 
 // Catches these words in "There was an old man from the moon", and returns what's said of the last.
 fn news(spellings: Str) -> Text {
-  var line = Line.start(poems.all[0].puzzle()) else panic("it can't be finished"), said = ""
+  var line = empty_line(poems.all[0]), said = ""
   for spelling in spellings.words() {
-    word = line.puzzle.words.first_where(each => each.spelling() == spelling) else panic("no word")
+    word = word_for(line, spelling)
     event: Event = if line.add(word) is some(reason) {
       :bounced(word, reason, :heart)
     } else {
@@ -34,7 +35,7 @@ test news {
 }
 
 test "for any word, a message fits under the sky, and is red only if a heart was lost" {
-  line = Line.start(each(poems.all[..2]).puzzle()) else panic("it can't be finished")
+  line = empty_line(each(poems.all[..2]))
   for word in line.puzzle.words {
     kept = report(:kept(word, true), line)
     expect kept.style.color is not :red and kept.text.size + 2 <= sky.columns
@@ -56,18 +57,12 @@ test "for any word, a message fits under the sky, and is red only if a heart was
 }
 
 test "only an adjective can end a line after seemed" {
-  poem = poems.all.first_where(each => each.lines[0].starts_with("A vicar")) else panic("no poem")
-  var line = Line.start(poem.puzzle()) else panic("it can't be finished")
-  for spelling in "most ridiculous trousers seemed".words() {
-    word = line.puzzle.words.first_where(each => each.spelling() == spelling) else panic("no word")
-    expect line.add(word) is none
-  }
-
+  line = line_for("A vicar", "most ridiculous trousers seemed")
   expect hint(line).map(run => run.text).join("") == "Next DUM: adjective"
 }
 
 test "the hint names exactly the parts of speech that would help, and fits the screen" {
-  var line = Line.start(each(poems.all).puzzle()) else panic("it can't be finished")
+  var line = empty_line(each(poems.all))
   var rng = random.new(2)
   while not line.is_accepted() {
     helpful = line.puzzle.words.filter(word => player.is_helpful(line, word))
