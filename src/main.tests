@@ -8,6 +8,7 @@ import server/scenarios {
   HostProcess, main_host, read_file, run_command, start_command, write_file,
 }
 import /test/bot
+import /test/layout { first_line_row, sky_of }
 import ./collection { Collection }
 
 const file = "/home/ann/.local/share/lastline/collection.json"
@@ -33,7 +34,7 @@ fn start_game() -> HostProcess {
 
 // Plays until a line is finished, and returns its poem's first line.
 fn finish_limerick(game: HostProcess) -> Text {
-  first_line = screen(game).lines()[2].trim() + ""
+  first_line = screen(game).lines()[first_line_row].trim() + ""
   loop {
     shown = screen(game)
     if not shown.contains(first_line) { return first_line }
@@ -276,8 +277,6 @@ fn suspend_and_return(game: HostProcess) -> Text {
   game.signal(:cont)
   screen(game)
 }
-
-fn sky_of(shown: Str) -> Text { shown.lines()[8..20].join("\n") }
 
 test "after Ctrl-Z and fg, no word moves until Space" with scenarios {
   at_home(() => {

@@ -1,12 +1,8 @@
 // Plays a paused game by reading its screen of 80 by 24, for tests of the whole program.
 import /src/poems
 import /src/words { Word, stresses_of }
+import ./layout { basket_row, first_line_row, landing_row, last_line_row }
 import ./referee { Referee }
-
-const first_line_row = 2
-const last_line_row = 6
-const landing_row = 19
-const basket_row = 20
 
 // Returns keys that resume the game, catch or dodge the lowest word, and pause again. If that catch
 // finishes the line, the last key turns to the next poem.

@@ -3,6 +3,7 @@ import io
 import net
 import tasks
 import extra/tui
+import ./layout { sky_of }
 import ./pty { wait_for }
 
 // Types the keys, and returns the first screen that has this text.
@@ -10,8 +11,6 @@ fn press(terminal: net.Conn, edit pane: tui.Pane, keys: Str, text: Str) -> Text 
   terminal.add(keys.bytes)
   wait_for(terminal, edit pane, shown => shown.contains(text))
 }
-
-fn sky_of(screen: Str) -> Text { screen.lines()[8..20].join("\n") }
 
 fn main() {
   io.make_folders("home")
