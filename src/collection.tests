@@ -1,6 +1,8 @@
 import sim
 import system { FakeDisk, FakeEnv }
 import tasks
+import ./samples { limerick_for }
+import ./sitting { Sitting }
 
 with Fs, Disk, FileInfo, FileControl = FakeDisk.new()
 
@@ -15,6 +17,18 @@ test "limericks are kept in order, and once each" {
   _ = save(data_folder(), [limerick("one"), limerick("two")])
   expect save(data_folder(), [limerick("one"), limerick("three")]) == load(data_folder())
   expect endings() == ["one", "two", "three"]
+}
+
+test "a line that's won again is saved again only if its points differ" {
+  old_points = each(5, 128)
+  ending = "So she tickled the llama with glue!"
+  held = save(data_folder(), [limerick_for("A keeper", ending, old_points)])
+  var sitting = Sitting.for_poem("A keeper", held.limericks)
+  _ = sitting.catch_words("so she tickled the llama with glue")
+  _ = save(data_folder(), sitting.app.collection.limericks)
+  expected: List<Size> = if old_points == 5 { [5, 128] } else { [128] }
+  expect load(data_folder()).limericks
+    == expected.map(points => limerick_for("A keeper", ending, points))
 }
 
 test "a file that can't be understood is left alone" {

@@ -310,6 +310,18 @@ test "any other screen comes back from Ctrl-Z as it was" with scenarios {
   })
 }
 
+test "--help prints the usage, a wrong argument is refused, and neither makes a file"
+    with scenarios {
+  at_home(() => {
+    help = run_command("--help")
+    expect help.exit_code == 0
+      and help.stdout.contains("Run beneath falling words to finish a limerick.")
+    unknown = run_command("--fast")
+    expect unknown.exit_code == 2 and unknown.stderr.contains("--fast")
+    expect run_command("x").exit_code == 2 and files_on_disk().is_empty()
+  })
+}
+
 test "it says so if there's no home to keep the collection in" with scenarios {
   scenarios.run(main, autostart: false, settings: ["HOME="], () => {
     result = run_command("")

@@ -49,10 +49,18 @@ test witchs_stars {
   "So she took the 'owls' to a chair!" => 3
 }
 
-test "an apostrophe makes no difference in the first four lines" {
+test "a straight or closing apostrophe makes no difference in the first four lines" {
   var limerick = limerick_for("A pirate", "So he sat on a shoe!")
   limerick.lines[0] = "A pirate who {each("hadnt", "hadn’t", "had'n't")} a crew"
   expect stars_of(limerick) == 2
+}
+
+test "in the first four lines, the opening curly mark splits a word" {
+  (first_line, expected) =
+    each(("‘A pirate who hadn't a crew’", 2), ("A pirate who hadn‘t a crew", 0))
+  var limerick = limerick_for("A pirate", "So he sat!")
+  limerick.lines[0] = first_line
+  expect stars_of(limerick) == expected
 }
 
 test "a limerick has no stars if any of its first four lines is reworded" {

@@ -1,5 +1,6 @@
 // Helpers for the tests that press keys and read the screen, which need no terminal.
 import extra/term_ui as ui
+import extra/tui { Run }
 import /test/layout { best_ending_row, best_summary_row, last_line_row, roof_row, status_row }
 import ./app { App }
 import ./board
@@ -168,12 +169,26 @@ pub fn Sitting.forecast(self) -> List<Text> {
 
 // Reading the screen
 
+// All that's drawn in these rows of the board, in pieces of one style each.
+pub fn Sitting.runs(self, first_row: Size, end_row: Size) -> List<Run> {
+  board.draw(@app).runs()[first_row..end_row].flat_map(runs => runs)
+}
+
 // The words in these rows of the board that are in reverse video, apart from the empty beats.
 pub fn Sitting.marked_words(self, first_row: Size, end_row: Size) -> List<Text> {
-  board.draw(@app)
-    .runs()[first_row..end_row]
-    .flat_map(runs => runs.filter(run => run.style.reverse).map(run => Text(run.text)))
+  @runs(first_row, end_row)
+    .filter(run => run.style.reverse)
+    .map(run => Text(run.text))
     .filter(text => text.trim() != "da" and text.trim() != "DUM")
+}
+
+// The row and the column where this text first begins.
+pub fn place_of(screen: Str, text: Str) -> (Int, Int)? {
+  for row, line in screen.lines() {
+    if line.cut_text(text) is (before, some(_)) { return (row, before.char_count()) }
+  }
+
+  none
 }
 
 // Returns the columns, between the sky's walls, that have something in them.

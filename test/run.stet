@@ -1,7 +1,8 @@
 // Plays the built program, PROGRAM, on a terminal of its own. It finishes a limerick in one folder
 // and looks for it from another. Then it finishes one in an empty collection, and one in a very
-// large one.
+// large one. Last, it tries a collection behind each kind of link.
 import exec
+import file_details
 import io
 import json
 import net
@@ -13,6 +14,7 @@ import /src/poems
 import ./bot
 import ./pty { wait_for }
 
+const folder: Path = "home/.local/share/lastline"
 const file: Path = "home/.local/share/lastline/collection.json"
 const large_size = 100_000
 
@@ -87,6 +89,35 @@ fn starry_limerick(number: Size) -> Limerick {
   Limerick { lines: [first, second, third, fourth.upper_ascii(), ending], points: 10_000 + number }
 }
 
+// The collection's file can't be a link out of its folder, but the folder can be a link.
+fn play_through_links() {
+  io.make_folders("home/.local/share/elsewhere")
+  target: Path = "home/.local/share/elsewhere/collection.json"
+  contents = json.encode(Collection { limericks: [starry_limerick(0)] })
+  io.save(target, contents)
+
+  io.remove(file)
+  file_details.make_symlink("../elsewhere/collection.json", file)
+  options = exec.Start { inherits: false, settings: [exec.any_env("HOME", io.real_path("home"))] }
+  refused = exec.run(program(), options, timeout: 20s)
+  if refused.status is not :exited(1) or not refused.error.contains("can't read") {
+    panic("it didn't refuse a link out of its folder")
+  }
+
+  if file_details.link_target(file) != "../elsewhere/collection.json".bytes
+      or io.read_text(target) != contents {
+    panic("the link or its target changed")
+  }
+
+  io.remove_tree(folder)
+  file_details.make_symlink("elsewhere", folder)
+  saved = play(2, "2 limericks")
+  if file_details.link_target(folder) != "elsewhere".bytes
+      or json.decode<Collection>(io.read(target)) != saved {
+    panic("it didn't save through the folder's link")
+  }
+}
+
 fn main() {
   io.make_folders("home")
   relative_paths: List<Setting> = ["data", "./data", "../data", "~/.local/share"]
@@ -100,4 +131,6 @@ fn main() {
   io.save(file, json.encode(Collection { limericks }))
   saved = play(large_size + 1, "18 of 18 poems")
   if saved.limericks[..large_size] != limericks { panic("the collection changed") }
+
+  play_through_links()
 }
