@@ -1,12 +1,12 @@
 import ./samples { limerick_for }
 
-table Ending   | text: Str                  | stars: Int {
-  plain        | "A goat!"                  | 1
-  other_plain  | "A gnu!"                   | 1
-  hero         | "She fled!"                | 2
-  other_hero   | "So he sat!"               | 2
-  starry       | "She practiced, stranded!" | 3
-  other_starry | "He complained of sand!"   | 3
+table Ending        | text: Str                  | stars: Int {
+  plain             | "A goat!"                  | 1
+  other_plain       | "A gnu!"                   | 1
+  hero              | "She fled!"                | 2
+  other_hero        | "So he sat!"               | 2
+  three_stars       | "She practiced, stranded!" | 3
+  other_three_stars | "He complained of sand!"   | 3
 }
 
 // The third poem stands for one that's been reworded.
@@ -35,6 +35,6 @@ test "the best has the most stars, then the most points, and then is the oldest"
   }
 
   expect bests.ending_for(poems.all[2]) is none
-  starred = entries.filter(entry => entry.poem < 2 and entry.ending.stars == 3)
-  expect bests.mastered() == Set.of(starred.map(entry => entry.poem)).size
+  mastering = entries.filter(entry => entry.poem < 2 and entry.ending.stars == 3)
+  expect bests.mastered() == Set.of(mastering.map(entry => entry.poem)).size
 }

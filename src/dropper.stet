@@ -10,9 +10,9 @@ const story_percent = 25
 
 // Chooses a word that keeps the stars within reach. It's a tossed one only if they've all been
 // tossed. `in_air` is in landing order, here and below.
-pub fn starry(line: Line, in_air: [Word], tossed: Set<Word>, edit rng: Rng) -> Word {
+pub fn keeping_stars(line: Line, in_air: [Word], tossed: Set<Word>, edit rng: Rng) -> Word {
   proved require not line.is_accepted()
-  claim line.puzzle.words.has(result) and line.keeps_stars(result) and line.welcomes(result)
+  claim line.puzzle.words.has(result) and line.keeps_stars(result) and line.helps(result)
   claim if tossed.has(result) {
     every word in line.puzzle.words {
       if line.keeps_stars(word) { tossed.has(word) }
@@ -21,7 +21,7 @@ pub fn starry(line: Line, in_air: [Word], tossed: Set<Word>, edit rng: Rng) -> W
 
   claim never panics
 
-  candidates = line.puzzle.starry_words(line.standing())
+  candidates = line.puzzle.words_keeping_stars(line.standing())
   pick(untossed(candidates, tossed), line, in_air, edit rng)
     else pick(candidates, line, in_air, edit rng)
     else panic("the line can't be finished")
@@ -42,13 +42,18 @@ pub fn mixed(line: Line, in_air: [Word], tossed: Set<Word>, edit rng: Rng) -> Wo
     // A catch spoils most of the words in the air, so some are chosen to follow those ahead of
     // them.
     20..=34 => line.puzzle.helpful_words(standing_after_catches(line, in_air).position)
-    35..=59 => line.puzzle.starry_words(standing_after_catches(line, in_air))
+    35..=59 => line.puzzle.words_keeping_stars(standing_after_catches(line, in_air))
     60..=79 => near_misses(line)
     else => line.puzzle.words
   }
 
   pick(untossed(candidates, tossed), line, in_air, edit rng)
-    else pick(untossed(line.puzzle.starry_words(line.standing()), tossed), line, in_air, edit rng)
+    else pick(
+      untossed(line.puzzle.words_keeping_stars(line.standing()), tossed),
+      line,
+      in_air,
+      edit rng,
+    )
     else pick(untossed(line.puzzle.words, tossed), line, in_air, edit rng)
 }
 
@@ -66,7 +71,7 @@ fn untossed(take words: List<Word>, tossed: Set<Word>) -> List<Word> {
 fn standing_after_catches(line: Line, in_air: [Word]) -> Standing {
   var standing = line.standing()
   for word in in_air {
-    if line.puzzle.starry_step(standing, word) is some(next)
+    if line.puzzle.step_keeping_stars(standing, word) is some(next)
         and next.position.beat < line.puzzle.goal.pattern.size {
       standing = next
     }

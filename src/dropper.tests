@@ -51,7 +51,7 @@ fn play_all(wants: fn(Line, Word) -> Bool) -> List<Play> {
       var round = Round(line, 25, u64(plays.size)), rows = 0, hazards = 0
       while round.outcome() is :playing {
         if round.sky.drops[sky.rows - 1] is some(drop) {
-          if not round.line.welcomes(drop.word) { hazards += 1 }
+          if not round.line.helps(drop.word) { hazards += 1 }
           for step in player.moves_to(round, wants(round.line, drop.word)) { round.steer(step) }
         }
 
@@ -72,7 +72,7 @@ fn count_with(plays: [Play], spellings: Str) -> Int {
 }
 
 test "a player who takes every word that fits gets good lines, among as many hazards as before" {
-  plays = play_all((line, word) => line.welcomes(word))
+  plays = play_all((line, word) => line.helps(word))
   best = plays.filter(play => referee.stars(play.words) == 3)
   expect plays.size <= 3 * best.size <= 2 * plays.size
   for lines in [plays, best] {
@@ -97,7 +97,7 @@ test "every story word falls, where it would keep three stars within reach" {
     if unseen.is_empty() { break }
     var line = copy start
     while not line.is_accepted() {
-      word = starry(line, [], Set(), edit rng)
+      word = keeping_stars(line, [], Set(), edit rng)
       unseen.retain(each => each != word)
       expect line.add(word) is none
     }

@@ -1,6 +1,6 @@
 // A proof that every round can be won. It plays the real round as a careful player would, by
 // steering and waiting. The game never runs this code.
-import ./round { Round, is_starry, is_unharmed }
+import ./round { Round, drop_keeps_stars, is_unharmed }
 import ./rules
 import ./sky { Direction, rows }
 
@@ -30,7 +30,7 @@ fn catch_next_word(edit round: Round) {
 
   for waited in 0..rows {
     invariant identical(round.line, old round.line) and is_unharmed(old round, round)
-    invariant any row in waited..rows { is_starry(round.line, round.sky.drops[row]) }
+    invariant any row in waited..rows { drop_keeps_stars(round.line, round.sky.drops[row]) }
 
     is_wanted = round.sky.drops[rows - 1] is some(drop) and round.line.keeps_stars(drop.word)
     meet_lowest_word(edit round, is_wanted)

@@ -102,8 +102,8 @@ pub fn Game.possible_ending(self) -> Line {
   while not line.is_accepted() {
     invariant line.stars_in_reach() >= @round.line.stars_in_reach()
 
-    word = dropper.starry(line, [], Set(), edit rng)
-    if line.add(word) is not none { panic("a helpful word was refused") }
+    word = dropper.keeping_stars(line, [], Set(), edit rng)
+    if line.add(word) is not none { panic("a word that keeps the stars was refused") }
   }
 
   line

@@ -1,6 +1,6 @@
 // The last line of a limerick, as it's built word by word.
+import ./look_ahead_proofs { stands_at }
 import ./outlook { Standing }
-import ./progress { stands_at }
 import ./puzzle { Position, Puzzle, Refusal, reaches_end }
 import ./rules { can_be_completed, can_earn, is_last_line, keeps_the_verse }
 import ./stars { Stars, Tally, merit_of, star_bonus }
@@ -20,7 +20,7 @@ pub type Line {
 pub proof fn never_stuck(line: Line) {
   claim can_be_completed(line.puzzle.goal, line.puzzle.words, line.words)
 
-  progress.reaching_the_end_completes(
+  look_ahead_proofs.reaching_the_end_completes(
     line.puzzle.goal, line.puzzle.words, line.words, line.position,
   )
 }
@@ -30,7 +30,7 @@ pub fn Line.start(take puzzle: Puzzle) -> Line? {
   claim (result is not none) == can_be_completed(puzzle.goal, puzzle.words, [])
   claim if result is some(line) { line.words.is_empty() and identical(line.puzzle, puzzle) }
 
-  proof progress.reaching_the_end_is_exact(puzzle.goal, puzzle.words, [], Position {})
+  proof look_ahead_proofs.reaching_the_end_is_exact(puzzle.goal, puzzle.words, [], Position {})
   if puzzle.helpful_words(Position {}).is_empty() { return none }
   Line { puzzle: Frozen.of(puzzle) }
 }
@@ -42,10 +42,10 @@ pub fn Line.is_accepted(self) -> Bool {
 }
 
 // Whether the word, if it came next, would lead to a finished line.
-pub fn Line.welcomes(self, word: Word) -> Bool {
+pub fn Line.helps(self, word: Word) -> Bool {
   claim result == can_be_completed(@puzzle.goal, @puzzle.words, @words + [word])
 
-  proof progress.look_ahead_is_exact(@puzzle.goal, @puzzle.words, @words, @position, word)
+  proof look_ahead_proofs.look_ahead_is_exact(@puzzle.goal, @puzzle.words, @words, @position, word)
   @puzzle.helps(@position, word)
 }
 
@@ -58,7 +58,7 @@ pub fn Line.add(edit self, word: Word) -> Refusal? {
   claim @words == if result is none { old @words + [word] } else { old @words }
   claim identical(@puzzle, old @puzzle)
 
-  proof progress.look_ahead_is_exact(@puzzle.goal, @puzzle.words, @words, @position, word)
+  proof look_ahead_proofs.look_ahead_is_exact(@puzzle.goal, @puzzle.words, @words, @position, word)
   match @puzzle.judge(@position, word) {
     :fits(next) => {
       @words.push(word)
@@ -82,7 +82,7 @@ pub fn Line.take_back(edit self) -> Word? {
   for at, word in @words[..@words.size - 1] {
     invariant shorter.words == @words[..at] and identical(shorter.puzzle, @puzzle)
 
-    proof progress.beginning_can_be_completed(@puzzle.goal, @puzzle.words, @words, at + 1)
+    proof look_ahead_proofs.beginning_can_be_completed(@puzzle.goal, @puzzle.words, @words, at + 1)
     if shorter.add(word) is not none { panic("a word that was accepted is now refused") }
   }
 
@@ -97,7 +97,7 @@ pub fn Line.points(self) -> Int {
 }
 
 pub fn Line.tally(self) -> Tally {
-  claim progress.tallies(@words, result)
+  claim look_ahead_proofs.tallies(@words, result)
 
   var tally = Tally {}
   for word in @words { tally = tally.after(merit_of(word)) }
@@ -122,7 +122,7 @@ pub fn Line.stars_in_reach(self) -> Stars {
     outlook.reaches_stars(@puzzle.goal, @puzzle.words, standing, stars)
       == can_earn(@puzzle.goal, @puzzle.words, @words, stars)
   } by {
-    progress.reaching_stars_is_exact(@puzzle.goal, @puzzle.words, @words, standing, stars)
+    look_ahead_proofs.reaching_stars_is_exact(@puzzle.goal, @puzzle.words, @words, standing, stars)
   }
 
   @puzzle.most_stars(standing)
@@ -141,7 +141,7 @@ pub fn Line.keeps_stars(self, word: Word) -> Bool {
     outlook.reaches_stars(@puzzle.goal, @puzzle.words, standing, stars)
       == can_earn(@puzzle.goal, @puzzle.words, @words, stars)
   } by {
-    progress.reaching_stars_is_exact(@puzzle.goal, @puzzle.words, @words, standing, stars)
+    look_ahead_proofs.reaching_stars_is_exact(@puzzle.goal, @puzzle.words, @words, standing, stars)
   }
 
   prove every stars in 1..=3 {
@@ -149,10 +149,12 @@ pub fn Line.keeps_stars(self, word: Word) -> Bool {
         and outlook.reaches_stars(@puzzle.goal, @puzzle.words, standing.after(move), stars))
       == can_earn(@puzzle.goal, @puzzle.words, @words + [word], stars)
   } by {
-    progress.stars_ahead_are_exact(@puzzle.goal, @puzzle.words, @words, standing, word, stars)
+    look_ahead_proofs.stars_ahead_are_exact(
+      @puzzle.goal, @puzzle.words, @words, standing, word, stars,
+    )
   }
 
-  @puzzle.starry_step(standing, word) is not none
+  @puzzle.step_keeping_stars(standing, word) is not none
 }
 
 // What its stars add to the game's score.

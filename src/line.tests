@@ -139,7 +139,7 @@ test "the game and the referee agree on every word, at each step of a line" {
   referee = referee_of(line)
   var rng = random.new(1)
   while not referee.accepts(line.words) {
-    helpful = line.puzzle.words.filter(word => referee.welcomes(line.words, word))
+    helpful = line.puzzle.words.filter(word => referee.helps(line.words, word))
     expect not line.is_accepted() and line.puzzle.helpful_words(line.position) == helpful
     expect line.add(rng.choice(helpful) else panic("it can't be finished")) is none
   }
@@ -160,13 +160,13 @@ test "the game and the referee agree on the stars within reach, at each step of 
 }
 
 // Whether the word can stand in a three-star line that begins with this one.
-fn can_star(line: Line, word: Word, edit tried: Set<Standing>) -> Bool {
+fn fits_three_star_line(line: Line, word: Word, edit tried: Set<Standing>) -> Bool {
   if line.stars_in_reach() < 3 { return false }
   if line.words.has(word) { return referee_of(line).most_stars(line.words) == 3 }
   if not tried.add(line.standing()) { return false }
   for next in [word] + line.puzzle.helpful_words(line.position) {
     var longer = copy line
-    if longer.add(next) is none and can_star(longer, word, edit tried) { return true }
+    if longer.add(next) is none and fits_three_star_line(longer, word, edit tried) { return true }
   }
 
   false
@@ -176,7 +176,11 @@ fn can_star(line: Line, word: Word, edit tried: Set<Standing>) -> Bool {
 fn misfits(line: Line) -> List<Text> {
   line.puzzle.words.filter_map(word => {
     var tried = Set<Standing>()
-    if word.is_story and not can_star(line, word, edit tried) { Text(word.shown) } else { none }
+    if word.is_story and not fits_three_star_line(line, word, edit tried) {
+      Text(word.shown)
+    } else {
+      none
+    }
   })
 }
 

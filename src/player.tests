@@ -13,10 +13,10 @@ pub fn referee_of(line: Line) -> Referee {
 }
 
 // This asks the referee, and not the game.
-pub fn is_helpful(line: Line, word: Word) -> Bool { referee_of(line).welcomes(line.words, word) }
+pub fn is_helpful(line: Line, word: Word) -> Bool { referee_of(line).helps(line.words, word) }
 
 // Whether the word keeps the stars within reach, by the referee too.
-pub fn is_starry(line: Line, word: Word) -> Bool {
+pub fn keeps_stars(line: Line, word: Word) -> Bool {
   referee = referee_of(line)
   referee.most_stars(line.words + [word]) == referee.most_stars(line.words)
 }

@@ -1,4 +1,6 @@
-// What a last line has to do, and which words can still get it there.
+// What a last line has to do, and which words can still get it there. Throughout the game, a word
+// *helps* if the line could be finished after it, and *keeps the stars* if the line could then be
+// finished with as many stars as it can now.
 import ./grammar { Phrase }
 import ./outlook { Outlook, Standing, move_of, reaches_stars }
 import ./stars { Stars }
@@ -120,12 +122,12 @@ pub fn Puzzle.most_stars(self, from: Standing) -> Stars {
 }
 
 // Where the word leads, if the line could then be finished with as many stars as it can now.
-pub fn Puzzle.starry_step(self, from: Standing, word: Word) -> Standing? {
+pub fn Puzzle.step_keeping_stars(self, from: Standing, word: Word) -> Standing? {
   to = from.after(try move_of(@goal, from.position, word))
   if @most_stars(to) >= @most_stars(from) { to } else { none }
 }
 
 // The words that keep the stars within reach from here.
-pub fn Puzzle.starry_words(self, from: Standing) -> List<Word> {
-  @words.filter(word => @starry_step(from, word) is not none)
+pub fn Puzzle.words_keeping_stars(self, from: Standing) -> List<Word> {
+  @words.filter(word => @step_keeping_stars(from, word) is not none)
 }

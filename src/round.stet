@@ -36,26 +36,26 @@ pub type Round {
     if drop is some(falling) { @line.puzzle.words.has(falling.word) }
   }
   // Until the line is finished, a word that keeps its stars within reach is always in the air.
-  claim @line.is_accepted() or has_hope(@line, @sky)
+  claim @line.is_accepted() or sky_keeps_stars(@line, @sky)
 
 // There's a word here, and some words could finish the line after it, with as many stars as any
 // could now.
-pub spec fn is_starry(line: Line, drop: Drop?) -> Bool {
+pub spec fn drop_keeps_stars(line: Line, drop: Drop?) -> Bool {
   drop is some(falling)
     and can_be_completed(line.puzzle.goal, line.puzzle.words, line.words + [falling.word])
     and rules.keeps_stars(line.puzzle.goal, line.puzzle.words, line.words, falling.word)
 }
 
-pub spec fn has_hope(line: Line, sky: Sky) -> Bool {
-  any drop in sky.drops { is_starry(line, drop) }
+pub spec fn sky_keeps_stars(line: Line, sky: Sky) -> Bool {
+  any drop in sky.drops { drop_keeps_stars(line, drop) }
 }
 
 // The top row has a tossed word only as a last resort: it keeps the stars within reach, no word
 // below it does, and every word that would has been tossed.
 spec fn respects_tosses(line: Line, tossed: Set<Word>, sky: Sky) -> Bool {
   if sky.drops[0] is some(top) and tossed.has(top.word) {
-    is_starry(line, top)
-      and (every drop in sky.drops[1..] { not is_starry(line, drop) })
+    drop_keeps_stars(line, top)
+      and (every drop in sky.drops[1..] { not drop_keeps_stars(line, drop) })
       and (every word in line.puzzle.words {
         if rules.keeps_stars(line.puzzle.goal, line.puzzle.words, line.words, word) {
           tossed.has(word)
@@ -82,7 +82,7 @@ pub fn Round.new(take line: Line, crowding: Percent, seed: u64) -> Round {
   claim never panics
 
   var sky = Sky.new(), rng = random.new(seed)
-  keep_hope_alive(line, Set(), edit sky, edit rng)
+  keep_stars_in_reach(line, Set(), edit sky, edit rng)
   Round {
     line,
     sky,
@@ -180,7 +180,7 @@ pub fn Round.tick(edit self) {
     }
   }
 
-  keep_hope_alive(@line, @tossed, edit @sky, edit @rng)
+  keep_stars_in_reach(@line, @tossed, edit @sky, edit @rng)
 }
 
 // A player can see the beat and the rhyme, but can't always tell what else the game will refuse.
@@ -212,7 +212,7 @@ pub fn Round.toss(edit self) {
 
   // It replaces only the word in the top row, and only if nothing in the air keeps the stars.
   claim @sky.drops[1..] == (old @sky.drops)[1..]
-  claim if has_hope(@line, old @sky) { @sky == old @sky }
+  claim if sky_keeps_stars(@line, old @sky) { @sky == old @sky }
   claim @sky == old @sky or respects_tosses(@line, @tossed, @sky)
 
   claim @basket == old @basket and identical(@line.puzzle, old @line.puzzle)
@@ -224,17 +224,17 @@ pub fn Round.toss(edit self) {
   word = @line.take_back() else return
   @tossed.add(word)
   @event = :tossed(word)
-  keep_hope_alive(@line, @tossed, edit @sky, edit @rng)
+  keep_stars_in_reach(@line, @tossed, edit @sky, edit @rng)
 }
 
 // Drops a word that keeps the stars within reach, if there's none in the air. Call it whenever the
 // line or the sky has changed.
-fn keep_hope_alive(line: Line, tossed: Set<Word>, edit sky: Sky, edit rng: Rng) {
+fn keep_stars_in_reach(line: Line, tossed: Set<Word>, edit sky: Sky, edit rng: Rng) {
   if line.is_accepted()
       or sky.drops.any(drop => drop is some(falling) and line.keeps_stars(falling.word)) {
     return
   }
 
-  word = dropper.starry(line, sky.words(), tossed, edit rng)
+  word = dropper.keeping_stars(line, sky.words(), tossed, edit rng)
   sky.release(word, edit rng)
 }

@@ -177,7 +177,7 @@ test "a toss replaces the top row's word only if no word in the air keeps the st
   round.toss()
   [lower, upper] = round.sky.words() else panic("there should be two words")
   expect lower.spelling() == in_air and (upper.spelling() != "with") == is_replaced
-  expect player.is_starry(round.line, upper) == is_replaced
+  expect player.keeps_stars(round.line, upper) == is_replaced
 }
 
 // Catches each of these words in turn, and tosses it at once.
@@ -226,10 +226,10 @@ test "a tossed word that alone keeps the stars falls one copy at a time, until i
 test "a tossed word doesn't come back while any other keeps the stars" {
   var round = start_poem("A keeper")
   _ = catch_words(edit round, "so she tickled the")
-  starry = round.line.puzzle.words.filter(word => player.is_starry(round.line, word))
-  toss_each(edit round, starry[1..])
+  keeping = round.line.puzzle.words.filter(word => player.keeps_stars(round.line, word))
+  toss_each(edit round, keeping[1..])
   dropped = player.watch(edit round, 500)
-  expect Set.of(dropped.filter(word => starry.has(word))) == Set.of(starry[..1])
+  expect Set.of(dropped.filter(word => keeping.has(word))) == Set.of(keeping[..1])
 }
 
 test "with all the words tossed that can be, the sky is no emptier, and three stars can be won" {
@@ -288,10 +288,10 @@ test "however it's played, a word that keeps the stars within reach is in the ai
     if round.outcome() is :won { continue }
     in_air = round.sky.words()
     if in_air.any(word => approved.has(round.line.words + [word])) { continue }
-    starry = in_air.last_where(word => {
-      player.is_helpful(round.line, word) and player.is_starry(round.line, word)
+    keeping = in_air.last_where(word => {
+      player.is_helpful(round.line, word) and player.keeps_stars(round.line, word)
     }) else panic("no word in the air keeps the stars")
 
-    approved.add(round.line.words + [starry])
+    approved.add(round.line.words + [keeping])
   }
 }

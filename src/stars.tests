@@ -50,7 +50,7 @@ test "a word that puts a star out of reach is a good catch, and tossing it bring
   expect not kept.catch_words("with").contains("out of reach")
   expect stars_in_reach(sitting.press(backspace)) == 3
   round = sitting.round()
-  expect round.sky.words().any(word => player.is_starry(round.line, word))
+  expect round.sky.words().any(word => player.keeps_stars(round.line, word))
 }
 
 test "a story word bounces like any other, and a loss shows an ending with the stars in reach" {

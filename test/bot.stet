@@ -14,7 +14,7 @@ pub fn next_keys(screen: Str) -> Text {
 
   // A step to the left or right is four columns, and the basket is five wide.
   (basket_left, _) = read_sky_row(rows[basket_row])
-  target = if referee.welcomes(line, find(referee, shown)) {
+  target = if referee.helps(line, find(referee, shown)) {
     word_left / 4
   } else if word_left < 30 {
     15

@@ -12,7 +12,7 @@ pub fn Referee.accepts(self, line: [Word]) -> Bool {
 }
 
 // Whether the word, if it came next, would lead to a line that's accepted.
-pub fn Referee.welcomes(self, line: [Word], word: Word) -> Bool {
+pub fn Referee.helps(self, line: [Word], word: Word) -> Bool {
   var longer = line + [word], tried = Set<(Int, Phrase)>()
   @can_finish(edit longer, edit tried)
 }

@@ -82,7 +82,7 @@ fn play_in_two_folders(data_home: Setting) {
 }
 
 // Its fourth line is in capitals, so that its poem is found the slow way.
-fn starry_limerick(number: Size) -> Limerick {
+fn three_star_limerick(number: Size) -> Limerick {
   poem = poems.all[number % poems.all.size]
   [first, second, third, fourth] = poem.lines
   ending = "So she {poem.story.words().list()[..4].join(" ")}!"
@@ -93,7 +93,7 @@ fn starry_limerick(number: Size) -> Limerick {
 fn play_through_links() {
   io.make_folders("home/.local/share/elsewhere")
   target: Path = "home/.local/share/elsewhere/collection.json"
-  contents = json.encode(Collection { limericks: [starry_limerick(0)] })
+  contents = json.encode(Collection { limericks: [three_star_limerick(0)] })
   io.save(target, contents)
 
   io.remove(file)
@@ -127,7 +127,7 @@ fn main() {
   }
 
   _ = play(1, "of 18 poems")
-  limericks = List.filled_by(large_size, at => starry_limerick(at))
+  limericks = List.filled_by(large_size, at => three_star_limerick(at))
   io.save(file, json.encode(Collection { limericks }))
   saved = play(large_size + 1, "18 of 18 poems")
   if saved.limericks[..large_size] != limericks { panic("the collection changed") }
