@@ -140,6 +140,22 @@ pub proof fn beginning_can_be_completed(goal: Goal, vocabulary: [Word], line: [W
   }
 }
 
+// Whatever the tally, reaching the end is reaching one star. So one table serves for both.
+pub proof fn reaching_the_end_earns_a_star(goal: Goal, vocabulary: [Word], from: Standing) {
+  claim reaches_end(goal, vocabulary, from.position) == reaches_stars(goal, vocabulary, from, 1)
+  decreases goal.pattern.size - from.position.beat
+
+  prove every word in vocabulary {
+    if move_of(goal, from.position, word) is some(move) {
+      reaches_end(goal, vocabulary, move.to) == reaches_stars(goal, vocabulary, from.after(move), 1)
+    }
+  } by {
+    if move_of(goal, from.position, word) is some(next) {
+      reaching_the_end_earns_a_star(goal, vocabulary, from.after(next))
+    }
+  }
+}
+
 pub spec fn describes(goal: Goal, line: [Word], standing: Standing) -> Bool {
   stands_at(goal, line, standing.position) and tallies(line, standing.tally)
 }

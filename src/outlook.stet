@@ -1,4 +1,5 @@
-// The most stars that a line could still be finished with, from wherever it stands.
+// The look-ahead's table: whether a line could still be finished, and with how many stars, from
+// wherever it stands.
 import ./grammar { Phrase }
 import ./puzzle { Goal, Position }
 import ./stars { Merit, Stars, Tally, merit_of }
@@ -38,14 +39,19 @@ pub fn Outlook.most_stars(self, goal: Goal, from: Standing) -> Stars {
   if from.position.beat == goal.pattern.size { from.tally.stars() } else { @stars.get(from) else 0 }
 }
 
+// Any finished line earns a star, so the tally makes no difference to this.
+pub fn Outlook.can_finish(self, goal: Goal, position: Position) -> Bool {
+  @most_stars(goal, Standing { position }) > 0
+}
+
 pub spec fn Outlook.is_exact(self, goal: Goal, words: [Word], from: Standing) -> Bool {
   every stars in 1..=3 {
     (@most_stars(goal, from) >= stars) == reaches_stars(goal, words, from, stars)
   }
 }
 
-// As in Puzzle.new, working back from the last beat settles each position after all that it could
-// lead to.
+// Every word fills at least one beat, so working back from the last beat settles each position
+// after all that it could lead to.
 pub fn Outlook.new(goal: Goal, words: [Word]) -> Outlook {
   claim every from: Standing { result.is_exact(goal, words, from) }
 

@@ -2,6 +2,7 @@
 // *helps* if the line could be finished after it, and *keeps the stars* if the line could then be
 // finished with as many stars as it can now.
 import ./grammar { Phrase }
+import ./look_ahead_proofs
 import ./outlook { Outlook, Standing, move_of, reaches_stars }
 import ./stars { Stars }
 import ./words { Rhyme, Stresses, Word }
@@ -50,50 +51,23 @@ pub spec fn reaches_end(goal: Goal, words: [Word], from: Position) -> Bool {
 pub type Puzzle {
   pub readonly goal: Goal,
   pub readonly words: List<Word>,
-  // The positions short of the end from which these words can finish the line.
-  open: Set<Position>,
-  // It has no say in how a word is judged.
+  // It's worked out once, since every word is judged by it.
   outlook: Outlook,
 }
   claim every from: Position {
-    if from.beat < @goal.pattern.size { @open.has(from) == reaches_end(@goal, @words, from) }
+    @outlook.can_finish(@goal, from) == reaches_end(@goal, @words, from)
   }
   claim every from: Standing { @outlook.is_exact(@goal, @words, from) }
 
-// Every word fills at least one beat, so working back from the last beat settles each position
-// after all that it could lead to.
 pub fn Puzzle.new(take goal: Goal, take words: List<Word>) -> Puzzle {
-  phrases = Phrase.all()
-  var open = Set<Position>()
-  for beat in reverse 0..goal.pattern.size {
-    // The later beats are settled, and nothing else has been added.
-    invariant every seen: Position {
-      open.has(seen) == (beat <= seen.beat < goal.pattern.size and reaches_end(goal, words, seen))
-    }
-
-    for at, phrase in phrases {
-      invariant every seen: Position {
-        is_settled = beat < seen.beat < goal.pattern.size
-          or (seen.beat == beat and phrases[..at].has(seen.phrase))
-        open.has(seen) == (is_settled and reaches_end(goal, words, seen))
-      }
-
-      from = Position { beat, phrase }
-      if words.any(word => look_ahead(goal, open, from, word) is :fits(_)) { open.add(from) }
-    }
-  }
-
   outlook = Outlook(goal, words)
-  Puzzle { goal, words, open, outlook }
-}
-
-fn look_ahead(goal: Goal, open: Set<Position>, from: Position, word: Word) -> Verdict {
-  verdict = goal.step(from, word)
-  if verdict is :fits(to) and to.beat < goal.pattern.size and not open.has(to) {
-    return :refused(:dead_end)
+  prove every position: Position {
+    outlook.can_finish(goal, position) == reaches_end(goal, words, position)
+  } by {
+    look_ahead_proofs.reaching_the_end_earns_a_star(goal, words, Standing { position })
   }
 
-  verdict
+  Puzzle { goal, words, outlook }
 }
 
 // A word fits only if the line can still be finished after it.
@@ -102,7 +76,9 @@ pub fn Puzzle.judge(self, from: Position, word: Word) -> Verdict {
     == (@goal.step(from, word) is :fits(to) and reaches_end(@goal, @words, to))
   claim if result is :fits(_) { result == @goal.step(from, word) }
 
-  look_ahead(@goal, @open, from, word)
+  verdict = @goal.step(from, word)
+  if verdict is :fits(to) and not @outlook.can_finish(@goal, to) { return :refused(:dead_end) }
+  verdict
 }
 
 pub fn Puzzle.helps(self, from: Position, word: Word) -> Bool { @judge(from, word) is :fits(_) }
