@@ -1,6 +1,6 @@
 // The last line of a limerick, as it's built word by word.
 import ./look_ahead_proofs { stands_at }
-import ./outlook { Standing }
+import ./outlook { Standing, reaches_stars }
 import ./puzzle { Position, Puzzle, Refusal, reaches_end }
 import ./rules { can_be_completed, can_earn, is_last_line, keeps_the_verse }
 import ./stars { Stars, Tally, merit_of, star_bonus }
@@ -105,7 +105,21 @@ pub fn Line.tally(self) -> Tally {
   tally
 }
 
-pub fn Line.standing(self) -> Standing { Standing { position: @position, tally: @tally() } }
+pub fn Line.standing(self) -> Standing {
+  claim result.position == @position and look_ahead_proofs.tallies(@words, result.tally)
+
+  // From there, the look-ahead reaches just the stars that the line could earn, and at least one.
+  claim every stars in 1..=3 {
+    reaches_stars(@puzzle.goal, @puzzle.words, result, stars)
+      == can_earn(@puzzle.goal, @puzzle.words, @words, stars)
+  } by {
+    look_ahead_proofs.reaching_stars_is_exact(@puzzle.goal, @puzzle.words, @words, result, stars)
+  }
+
+  claim reaches_stars(@puzzle.goal, @puzzle.words, result, 1) by { never_stuck(self) }
+
+  Standing { position: @position, tally: @tally() }
+}
 
 // The most stars that it could still be finished with.
 pub fn Line.stars_in_reach(self) -> Stars {
@@ -116,16 +130,7 @@ pub fn Line.stars_in_reach(self) -> Stars {
 
   claim if is_last_line(@puzzle.goal, @words) { result == rules.stars_of(@words) }
 
-  standing = @standing()
-  proof never_stuck(self)
-  prove every stars in 1..=3 {
-    outlook.reaches_stars(@puzzle.goal, @puzzle.words, standing, stars)
-      == can_earn(@puzzle.goal, @puzzle.words, @words, stars)
-  } by {
-    look_ahead_proofs.reaching_stars_is_exact(@puzzle.goal, @puzzle.words, @words, standing, stars)
-  }
-
-  @puzzle.most_stars(standing)
+  @puzzle.most_stars(@standing())
 }
 
 // Whether the word, if it came next, would keep that many stars within reach.
@@ -136,17 +141,9 @@ pub fn Line.keeps_stars(self, word: Word) -> Bool {
   }
 
   standing = @standing()
-  proof never_stuck(self)
-  prove every stars in 1..=3 {
-    outlook.reaches_stars(@puzzle.goal, @puzzle.words, standing, stars)
-      == can_earn(@puzzle.goal, @puzzle.words, @words, stars)
-  } by {
-    look_ahead_proofs.reaching_stars_is_exact(@puzzle.goal, @puzzle.words, @words, standing, stars)
-  }
-
   prove every stars in 1..=3 {
     (outlook.move_of(@puzzle.goal, @position, word) is some(move)
-        and outlook.reaches_stars(@puzzle.goal, @puzzle.words, standing.after(move), stars))
+        and reaches_stars(@puzzle.goal, @puzzle.words, standing.after(move), stars))
       == can_earn(@puzzle.goal, @puzzle.words, @words + [word], stars)
   } by {
     look_ahead_proofs.stars_ahead_are_exact(
