@@ -1,10 +1,12 @@
-// Draws the screens of the game. Each is laid out for the smallest terminal that's supported.
+// Draws the title, the play for a poem, and its win or loss. Each is laid out for the smallest
+// terminal that's supported.
 import unicode
 import extra/tui { Frame, Run, Style }
 import ./app { App }
 import ./bests { Best }
 import ./game { Game }
 import ./line { Line }
+import ./poems { Poem }
 import ./round { Round, max_hearts }
 import ./sky
 import ./stars { star_bonus }
@@ -32,7 +34,9 @@ pub fn draw(app: App) -> Frame {
     }
     :paused => draw_play(edit frame, app.game, say("Paused. Press Space to go on.", bold))
     :running => draw_play(edit frame, app.game, latest_news(app.game.round))
-    :round_over => draw_result(edit frame, app.game, app.save_problem)
+    :round_over if app.game.round.outcome() is :won =>
+      draw_win(edit frame, app.game, app.save_problem)
+    :round_over => draw_loss(edit frame, app.game)
   }
 
   frame
@@ -109,8 +113,16 @@ fn draw_play(edit frame: Frame, game: Game, news: Run?) {
   center(edit frame, hint_row, wording.hint(game.round.line))
 }
 
-// Draws the score, the first four lines and the box around the sky, with the news on its floor.
+// All that play, a win and a loss have in common.
 fn draw_setting(edit frame: Frame, game: Game, news: Run?) {
+  draw_status(edit frame, game)
+  draw_poem(edit frame, game.poem)
+  draw_box(edit frame)
+  if news is some(run) { draw_news(edit frame, run) }
+}
+
+// The top row: which limerick this is, the hearts, the licenses and the score.
+fn draw_status(edit frame: Frame, game: Game) {
   (hearts, licenses) = (game.round.hearts, game.round.licenses)
   frame.put(sky_left, 0, "Limerick {game.level + 1}", bold)
   center(edit frame, 0, [
@@ -120,17 +132,21 @@ fn draw_setting(edit frame: Frame, game: Game, news: Run?) {
   ])
   score = "Score {game.score().with_commas()}"
   frame.put(sky_left + sky.columns - score.size, 0, score, bold)
+}
 
-  for at, text in game.poem.lines {
+// The first four lines, with their rhymes underlined.
+fn draw_poem(edit frame: Frame, poem: Poem) {
+  for at, text in poem.lines {
     frame.put(poem_left + if at < 2 { 0 } else { 2 }, poem_top + at, text, plain)
   }
 
-  for at, word in game.poem.rhyme_words() {
-    before = game.poem.lines[at].find_last(' ') else panic("a line has only one word")
-    column = game.poem.lines[at][before..].find_bytes(word) else panic("it's the last word")
-    frame.put(poem_left + before + column, poem_top + at, word, rhyming)
+  for at, word in poem.rhyme_words() {
+    frame.put(poem_left + word.column, poem_top + at, word.text, rhyming)
   }
+}
 
+// The sky's roof, walls and floor.
+fn draw_box(edit frame: Frame) {
   edge = "─".repeat(sky.columns)
   frame.put(sky_left - 1, sky_top - 1, "╭{edge}╮", faint)
   for row in sky_top..ground_row {
@@ -139,9 +155,11 @@ fn draw_setting(edit frame: Frame, game: Game, news: Run?) {
   }
 
   frame.put(sky_left - 1, ground_row, "╰{edge}╯", faint)
-  if news is some(run) {
-    frame.put((columns - run.text.size) / 2 - 1, ground_row, " {run.text} ", run.style)
-  }
+}
+
+// It goes on the floor of the box.
+fn draw_news(edit frame: Frame, news: Run) {
+  frame.put((columns - news.text.size) / 2 - 1, ground_row, " {news.text} ", news.style)
 }
 
 // The stars that are within reach go just below it, on the roof of the sky.
@@ -170,35 +188,35 @@ fn draw_basket(edit frame: Frame, round: Round) {
   frame.put(sky_left + round.basket.left(), basket_row, "\\{inside}/", bold)
 }
 
-fn draw_result(edit frame: Frame, game: Game, save_problem: Text?) {
+fn draw_win(edit frame: Frame, game: Game, save_problem: Text?) {
   line = game.round.line
-  if game.round.outcome() is :won {
-    news = if save_problem is some(reason) {
-      say("Not saved yet: {reason}", bad)
-    } else {
-      say("It's in your collection.")
-    }
-
-    draw_setting(edit frame, game, news)
-    frame.put(poem_left, poem_top + 4, line.written(), good)
-    center(edit frame, sky_top + 1, [say("It scans! It rhymes!", good)])
-    center(edit frame, sky_top + 3, wording.last_line(line))
-    center(edit frame, sky_top + 4, [say("{line.points()} points, and a bonus of {line.bonus()}")])
-    for at, award in wording.awards(line.tally()) {
-      frame.put_row(awards_left, sky_top + 6 + at, [award])
-    }
-
-    center(edit frame, sky_top + 10, [say("Press Space for the next poem.", bold)])
+  news = if save_problem is some(reason) {
+    say("Not saved yet: {reason}", bad)
   } else {
-    draw_setting(edit frame, game, latest_news(game.round))
-    draw_unfinished_line(edit frame, line)
-    finished = game.level.with_noun("limerick", "limericks")
-    center(edit frame, sky_top + 2, [say("The muse has left.", bad)])
-    center(edit frame, sky_top + 3, [
-      say("You finished {finished}, for {game.score().with_commas()} points."),
-    ])
-    center(edit frame, sky_top + 6, [say("It might have ended:", faint)])
-    center(edit frame, sky_top + 7, [say(game.possible_ending().written())])
-    center(edit frame, sky_top + 10, [say("Press Space for a new game.", bold)])
+    say("It's in your collection.")
   }
+
+  draw_setting(edit frame, game, news)
+  frame.put(poem_left, poem_top + 4, line.written(), good)
+  center(edit frame, sky_top + 1, [say("It scans! It rhymes!", good)])
+  center(edit frame, sky_top + 3, wording.last_line(line))
+  center(edit frame, sky_top + 4, [say("{line.points()} points, and a bonus of {line.bonus()}")])
+  for at, award in wording.awards(line.tally()) {
+    frame.put_row(awards_left, sky_top + 6 + at, [award])
+  }
+
+  center(edit frame, sky_top + 10, [say("Press Space for the next poem.", bold)])
+}
+
+fn draw_loss(edit frame: Frame, game: Game) {
+  draw_setting(edit frame, game, latest_news(game.round))
+  draw_unfinished_line(edit frame, game.round.line)
+  finished = game.level.with_noun("limerick", "limericks")
+  center(edit frame, sky_top + 2, [say("The muse has left.", bad)])
+  center(edit frame, sky_top + 3, [
+    say("You finished {finished}, for {game.score().with_commas()} points."),
+  ])
+  center(edit frame, sky_top + 6, [say("It might have ended:", faint)])
+  center(edit frame, sky_top + 7, [say(game.possible_ending().written())])
+  center(edit frame, sky_top + 10, [say("Press Space for a new game.", bold)])
 }

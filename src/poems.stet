@@ -30,18 +30,23 @@ pub fn Poem.puzzle(self) -> Puzzle {
   Puzzle(Goal { pattern: stresses_of(@meter.beats), rhyme: @rhyme }, @words())
 }
 
-// The words that end the first two lines.
-pub fn Poem.rhyme_words(self) -> [Text; 2] { [last_word(@lines[0]), last_word(@lines[1])] }
+// The last word of a line, without its punctuation, and how far along the line it begins.
+pub data EndWord { text: Text, column: Size }
 
-fn last_word(line: Str) -> Text {
-  line.words().last()?.trim_chars(punctuation) else panic("a line is blank")
+// The words that end the first two lines.
+pub fn Poem.rhyme_words(self) -> [EndWord; 2] { [last_word(@lines[0]), last_word(@lines[1])] }
+
+fn last_word(line: Str) -> EndWord {
+  start = if line.find_last(' ') is some(space) { space + 1 } else { 0 }
+  column = line.bytes.skip(start, punctuation)
+  EndWord { text: line[column..].trim_chars(punctuation), column }
 }
 
 const punctuation = ascii_set(".,!\"")
 
 // The words that fall for this poem. The rhymes that it has already used are left out.
 pub fn Poem.words(self) -> List<Word> {
-  used = @rhyme_words().map(word => word.lower_ascii())
+  used = @rhyme_words().map(word => word.text.lower_ascii())
   story = @story.words().list()
   var found = vocabulary.common.filter(word => not used.has(word.spelling()))
     + vocabulary.reserved.filter(word => story.has(word.spelling()))

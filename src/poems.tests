@@ -10,16 +10,19 @@ fn end_word(line: Str) -> Text { spellings_in(line).last() else panic("the line 
 
 test "a poem's words suit its hero, and leave out the rhymes that it has used" {
   spellings = all[0].words().map(word => word.spelling())
-  expect all[0].rhyme_words() == ["moon", "bassoon"]
+  expect all[0].rhyme_words().map(word => Text(word.text)) == ["moon", "bassoon"]
   expect ["he", "his", "spoon"].all(word => spellings.has(word))
   expect not ["she", "her", "moon", "bassoon"].any(word => spellings.has(word))
 }
 
-test "punctuation isn't part of a rhyme" { expect last_word(`It said "Drat!"`) == "Drat" }
+test "punctuation isn't part of a rhyme" {
+  expect last_word(`It said "Drat!"`) == EndWord { text: "Drat", column: 9 }
+}
 
 test "a poem's rhyme is the one that its first two lines end with" {
   for poem in all {
-    known = vocabulary.all.filter(word => poem.rhyme_words().has(word.spelling()))
+    known =
+      vocabulary.all.filter(word => poem.rhyme_words().any(end => end.text == word.spelling()))
     expect known.all(word => word.rhyme == poem.rhyme)
   }
 }
