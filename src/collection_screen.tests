@@ -1,7 +1,7 @@
 // The collection and the best endings, as a player sees them.
 import unicode
 import /test/layout { best_ending_row, best_summary_row, sky_top_row }
-import ./collection { Collection, Limerick }
+import ./collection { Collection }
 import ./samples { limerick_for }
 import ./sitting { Sitting, end, shows_best, shows_score }
 import ./sky

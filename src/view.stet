@@ -1,11 +1,9 @@
-// What each key does, and the clock that makes the words fall.
+// What each key does, and the clock that makes the words fall. It chooses which screen to show, and
+// board.stet and collection_screen.stet draw them.
 import extra/term_ui as ui
 import ./app { App, Mode }
 import ./board
-import ./collection { Limerick }
-import ./poems
-import ./rating
-import ./wording { bad, bold, faint, say, star_row }
+import ./collection_screen
 
 // This runs again after every key or timer, so change the state only inside a handler.
 pub fn show(edit app: App) {
@@ -73,41 +71,7 @@ fn play(edit app: App) {
 }
 
 fn browse(edit app: App) {
-  count = app.collection.limericks.size
-  mastered = "{app.bests.mastered()} of {poems.all.size} poems"
-  ui.panel(
-    "Your collection: {count.with_noun("limerick", "limericks")}, with three stars for {mastered}",
-    height: :fill,
-    padding: (2, 1),
-    () => {
-      if count == 0 {
-        ui.text("Finish a limerick, and it will be kept here.")
-      } else {
-        ui.scroll_list("limericks", count, at => {
-          number = count - at  // The newest comes first.
-          show_limerick(number, app.collection.limericks[number - 1])
-        })
-      }
-    },
-  )
-
-  if app.save_problem is some(reason) { ui.label("Not saved yet: {reason}", style: bad) }
+  collection_screen.draw(app)
   if ui.is_pressed(:escape, help: "back") or is_letter_pressed('c') { app.close_collection() }
   ui.key_help()
-}
-
-fn show_limerick(number: Int, limerick: Limerick) {
-  ui.column(() => {
-    ui.styled_text(
-      runs: [
-        say("No. {number}, {limerick.points} points  ", faint),
-        say(star_row(rating.stars_of(limerick))),
-      ],
-      wraps: false,
-    )
-    [first, second, third, fourth, last] = limerick.lines
-    ui.text("{first}\n{second}\n  {third}\n  {fourth}")
-    ui.label(last, style: bold)
-    ui.label("")
-  })
 }
