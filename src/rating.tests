@@ -45,6 +45,7 @@ test witchs_stars {
   "So she took the owl's chair!"       => 2
   "So she took the owl’s chair!"       => 2
   "So she took the witch's chair!"     => 2
+  "So she took the witch‘s chair!"     => 2
   "So she took the owls' chair!"       => 3
   "So she took the 'owls' to a chair!" => 3
 }
