@@ -48,7 +48,7 @@ pub fn App.new(seed: u64, take collection: Collection) -> App {
 // Does whatever comes next: starts, pauses, resumes or turns to a new poem.
 pub fn App.proceed(edit self) {
   claim if old @mode is :round_over {
-    @game.round.tossed.is_empty() and @game.poem.lines != (old @game.poem).lines
+    @game.round.tossed.is_empty() and @game.poem.first_line() != (old @game.poem).first_line()
   } else {
     identical(@game, old @game)
   }

@@ -7,11 +7,10 @@ import ./stars { Stars, max_stars }
 
 pub data Best { line: Text, stars: Stars, points: Size }
 
-// A poem is known by its first line.
-pub type Bests { by_poem: Map<Text, Best> }
+pub type Bests { by_first_line: Map<Text, Best> }
 
 pub fn Bests.new(collection: Collection) -> Bests {
-  var bests = Bests { by_poem: Map() }
+  var bests = Bests { by_first_line: Map() }
   for limerick in collection.limericks { bests.consider(limerick) }
   bests
 }
@@ -22,10 +21,10 @@ pub fn Bests.consider(edit self, limerick: Limerick) {
   (line, points) = (limerick.lines[4][..], limerick.points)
   stars = rating.stars_of_ending(poem, line)
   if @ending_for(poem) is some(best) and (best.stars, best.points) >= (stars, points) { return }
-  @by_poem[poem.lines[0]] = Best { line, stars, points }
+  @by_first_line[poem.first_line()] = Best { line, stars, points }
 }
 
-pub fn Bests.ending_for(self, poem: Poem) -> read Best? { @by_poem.get(poem.lines[0]) }
+pub fn Bests.ending_for(self, poem: Poem) -> read Best? { @by_first_line.get(poem.first_line()) }
 
 // How many poems have a three-star ending.
-pub fn Bests.mastered(self) -> Size { @by_poem.count((_, best) => best.stars == max_stars) }
+pub fn Bests.mastered(self) -> Size { @by_first_line.count((_, best) => best.stars == max_stars) }

@@ -27,7 +27,7 @@ pub type Game {
   claim are_all_different(@deck + [@poem])
 
 spec fn are_all_different(some_poems: [Poem]) -> Bool {
-  some_poems.all_distinct(poem => poem.lines)
+  some_poems.all_distinct(poem => poem.first_line())
 }
 
 spec fn is_for(round: Round, poem: Poem) -> Bool {
@@ -65,7 +65,7 @@ pub fn Game.advance(edit self) {
   }
 
   // After a win or a loss, the next poem is a different one.
-  claim if (old @round).outcome() is not :playing { @poem.lines != (old @poem).lines }
+  claim if (old @round).outcome() is not :playing { @poem.first_line() != (old @poem).first_line() }
 
   match @round.outcome() {
     :playing => return
@@ -133,15 +133,15 @@ fn draw(edit deck: List<Poem>, previous: Poem?, edit rng: Rng) -> Poem {
     deck.is_empty()
   }
 
-  claim result.lines != previous?.lines and are_all_different(deck + [result])
+  claim result.first_line() != previous?.first_line() and are_all_different(deck + [result])
 
   if deck.is_empty() {
     deck = poems.all
     rng.shuffle(edit deck)
-    proof permutation_distinct(deck, poems.all, poem => poem.lines)
+    proof permutation_distinct(deck, poems.all, poem => poem.first_line())
 
     // Shuffling again leaves all the other orders equally likely.
-    while deck.last()?.lines == previous?.lines {
+    while deck.last()?.first_line() == previous?.first_line() {
       invariant are_all_different(deck)
 
       rng.shuffle(edit deck)

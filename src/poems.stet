@@ -26,6 +26,9 @@ pub data Poem {
   story: Text,
 }
 
+// A poem is known by this everywhere, and no two have the same.
+pub fn Poem.first_line(self) -> Str { @lines[0] }
+
 pub fn Poem.puzzle(self) -> Puzzle {
   Puzzle(Goal { pattern: stresses_of(@meter.beats), rhyme: @rhyme }, @words())
 }

@@ -1,5 +1,6 @@
 // The stars of a collected limerick. They go by its text, which may be older than the stars or may
 // have been reworded by hand.
+import arrays
 import unicode
 import ./collection { Limerick }
 import ./poems { Poem }
@@ -38,24 +39,25 @@ fn plain(line: Str) -> Text {
   found
 }
 
-// Each poem's place in poems.all, by its plain first line.
-const openings: Map<Text, Size> =
-  Map.of_pairs(List.filled_by(poems.all.size, at => (plain(poems.all[at].lines[0]), at)))
+type PlainPoem { poem: Poem, plain_lines: [Text; 4] }
 
-const plain_poems: List<List<Text>> = poems.all.map(poem => poem.lines[..].map(line => plain(line)))
+const by_plain_first_line: Map<Text, PlainPoem> = Map.of(poems.all, poem => {
+  (
+    plain(poem.first_line()),
+    PlainPoem { poem, plain_lines: arrays.map(poem.lines, line => plain(line)) },
+  )
+})
 
 // The poem that its first four lines are.
 pub fn poem_of(limerick: Limerick) -> read Poem? {
-  number = try openings.get(plain(limerick.lines[0]))
+  known = try by_plain_first_line.get(plain(limerick.lines[0]))
   for at in 1..4 {
     // Most lines are as the game wrote them, and it's quicker to see that.
     line = limerick.lines[at]
-    if line != poems.all[number].lines[at] and plain(line) != plain_poems[number][at] {
-      return none
-    }
+    if line != known.poem.lines[at] and plain(line) != known.plain_lines[at] { return none }
   }
 
-  poems.all[number]
+  known.poem
 }
 
 // An apostrophe inside a word stays there, so "owl's" isn't "owls". One at either end is only
