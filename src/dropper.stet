@@ -8,6 +8,20 @@ import ./words { Word }
 // How often a story word is chosen if one would do, until the line has one.
 const story_percent = 25
 
+// The sets of words that `mixed` draws from, and how often it tries each one first. A catch spoils
+// most of the words in the air, so the `later` ones are chosen to follow those ahead of them.
+table Source        | percent: Size {
+  helps             | 20
+  helps_later       | 15
+  keeps_stars_later | 25
+  near_miss         | 20
+  any_word          | 20
+}
+
+// The source for each roll from 0 to 99.
+const source_by_roll: List<Source> =
+  Source.all.flat_map(source => List.filled(source.percent, source))
+
 // Chooses a word that keeps the stars within reach. It's a tossed one only if they've all been
 // tossed. `in_air` is in landing order, here and below.
 pub fn keeping_stars(line: Line, in_air: [Word], tossed: Set<Word>, edit rng: Rng) -> Word {
@@ -21,14 +35,14 @@ pub fn keeping_stars(line: Line, in_air: [Word], tossed: Set<Word>, edit rng: Rn
 
   claim never panics
 
-  candidates = line.puzzle.words_keeping_stars(line.standing())
+  candidates = line.words_keeping_stars()
   pick(untossed(candidates, tossed), line, in_air, edit rng)
     else pick(candidates, line, in_air, edit rng)
     else panic("the line can't be finished")
 }
 
-// Chooses a word that may help or hinder, and that hasn't been tossed. These odds and the others
-// here are tuned together, to the figures in dropper.tests.
+// Chooses a word that may help or hinder, and that hasn't been tossed. The odds in this file are
+// tuned together, to the figures in dropper.tests.
 pub fn mixed(line: Line, in_air: [Word], tossed: Set<Word>, edit rng: Rng) -> Word? {
   proved require not line.is_accepted()
   claim if result is some(word) {
@@ -37,23 +51,19 @@ pub fn mixed(line: Line, in_air: [Word], tossed: Set<Word>, edit rng: Rng) -> Wo
     every word in line.puzzle.words { tossed.has(word) }
   }
 
-  candidates = match rng.below(100) {
-    0..=19 => line.puzzle.helpful_words(line.position)
-    // A catch spoils most of the words in the air, so some are chosen to follow those ahead of
-    // them.
-    20..=34 => line.puzzle.helpful_words(standing_after_catches(line, in_air).position)
-    35..=59 => line.puzzle.words_keeping_stars(standing_after_catches(line, in_air))
-    60..=79 => near_misses(line)
-    else => line.puzzle.words
+  candidates = match source_by_roll[rng.below(100)] {
+    :helps => line.puzzle.helpful_words(line.position)
+    :helps_later => line.puzzle.helpful_words(standing_after_catches(line, in_air).position)
+    :keeps_stars_later => line.puzzle.words_keeping_stars(standing_after_catches(line, in_air))
+    :near_miss => near_misses(line)
+    :any_word => line.puzzle.words
   }
 
+  // A source may have no words here, or only tossed ones, and that mustn't leave the sky emptier. A
+  // word that keeps the stars stands in, since it's no hazard. If those have all been tossed too,
+  // any word will do.
   pick(untossed(candidates, tossed), line, in_air, edit rng)
-    else pick(
-      untossed(line.puzzle.words_keeping_stars(line.standing()), tossed),
-      line,
-      in_air,
-      edit rng,
-    )
+    else pick(untossed(line.words_keeping_stars(), tossed), line, in_air, edit rng)
     else pick(untossed(line.puzzle.words, tossed), line, in_air, edit rng)
 }
 

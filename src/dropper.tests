@@ -5,6 +5,8 @@ import ./round { Round }
 import ./samples { empty_line }
 import ./sky
 
+test "the sources' odds add up to 100" { expect source_by_roll.size == 100 }
+
 test "the five linking verbs get half as much between them as each other kind of verb gets" {
   line = empty_line(poems.all[0])
   verbs = line.puzzle.words.filter(word => word.kind.part is :verb and not word.is_story)
@@ -71,7 +73,7 @@ fn count_with(plays: [Play], spellings: Str) -> Int {
   plays.count(play => play.words.any(word => spellings.words().has(word.spelling())))
 }
 
-test "a player who takes every word that fits gets good lines, among as many hazards as before" {
+test "a player who takes every word that fits gets good lines, and 21 to 25 hazards in 100 rows" {
   plays = play_all((line, word) => line.helps(word))
   best = plays.filter(play => referee.stars(play.words) == 3)
   expect plays.size <= 3 * best.size <= 2 * plays.size
@@ -80,7 +82,6 @@ test "a player who takes every word that fits gets good lines, among as many haz
     expect 5 * count_with(lines, "seemed looked turned felt became") <= lines.size
   }
 
-  // Before there were stars, this player met 23 in 100 rows.
   expect 21 <= 100 * plays.sum(play => play.hazards) / plays.sum(play => play.rows) <= 25
 }
 

@@ -154,6 +154,8 @@ pub fn Line.keeps_stars(self, word: Word) -> Bool {
   @puzzle.step_keeping_stars(standing, word) is not none
 }
 
+pub fn Line.words_keeping_stars(self) -> List<Word> { @puzzle.words_keeping_stars(@standing()) }
+
 // What its stars add to the game's score.
 pub fn Line.bonus(self) -> Int {
   claim result
