@@ -1,4 +1,5 @@
 import /test/referee
+import ./game { first_crowding }
 import ./player
 import ./poems
 import ./round { Round }
@@ -50,7 +51,7 @@ fn play_all(wants: fn(Line, Word) -> Bool) -> List<Play> {
   for poem in poems.all {
     line = empty_line(poem)
     for _ in 0..20 {
-      var round = Round(line, 25, u64(plays.size)), rows = 0, hazards = 0
+      var round = Round(line, first_crowding, u64(plays.size)), rows = 0, hazards = 0
       while round.outcome() is :playing {
         if round.sky.drops[sky.rows - 1] is some(drop) {
           if not round.line.helps(drop.word) { hazards += 1 }

@@ -11,6 +11,11 @@ import ./sky { Direction }
 // The sky begins partly filled, so that the first word isn't long in coming.
 const head_start_rows = 6
 
+// How crowded the sky is for the first poem, what each limerick adds, and where that stops.
+pub const first_crowding = 25
+const crowding_per_limerick = 8
+const max_crowding = 90
+
 pub type Game {
   pub readonly poem: Poem,
   pub readonly round: Round,
@@ -116,7 +121,9 @@ pub fn Game.period(self) -> Duration {
   max(800ms - 50ms * @level, 300ms)
 }
 
-fn crowding(level: Size) -> Percent { min(25 + 8 * level, 90) }
+fn crowding(level: Size) -> Percent {
+  min(first_crowding + crowding_per_limerick * level, max_crowding)
+}
 
 // The sky grows more crowded with each of the first nine limericks, and never thins out.
 pub proof fn sky_fills_up(earlier: Size, later: Size) {
