@@ -63,12 +63,6 @@ pub data Drop { word: Word, left: Size } where left + word.shown.size <= columns
 // The column after its last letter.
 pub fn Drop.right(self) -> Size { @left + @word.width() }
 
-// Wherever a word falls, the basket can be under it, and can be clear of it.
-pub proof fn can_catch_and_dodge(drop: Drop) {
-  claim any stop in 0..=last_stop { Basket { stop }.is_under(drop) }
-  claim any stop in 0..=last_stop { not Basket { stop }.is_under(drop) }
-}
-
 // From wherever the basket is, 15 presses of one key are enough to get under any word, and 5 are
 // enough to get clear of it.
 pub proof fn steering_catches_and_dodges(basket: Basket, drop: Drop) {
