@@ -41,7 +41,7 @@
   even if its grammar is wrong too. Its message gives the first of those reasons that applies.
 - A word that the grammar refuses gets `The game can't use "inSANE" there.` When a license pays for
   a catch, the message says so, isn't red, and still fits under the sky.
-- Licenses score nothing. Losing the hearts ends the game, and that line scores nothing.
+- Licenses that are left over score nothing.
 - A word that puts a star out of reach is a good catch, and its message says what it did. If it
   finishes the line, the result shows that star as not earned instead.
 - I can toss any number of words, and the sky is no emptier while any word is left. A copy of a

@@ -1,50 +1,17 @@
 # Catch the Last Line
 
-A terminal game. Four lines of a limerick are written, and the fifth is a row of empty beats. Words
-fall, and you run a basket beneath them to catch the ones that finish it.
+Catch the Last Line is a word game that you play in a terminal. Four lines of a limerick are
+written, and the fifth is a row of empty beats. Words fall, and you run a basket beneath them to
+catch the ones that finish it. The limericks that you finish are saved in your collection.
 
-    There was an old man from the moon
-    Who practiced all night on bassoon.
-      When the neighbors complained,
-      He looked terribly pained,
-    and GALloped aWAY  da   da   DUM
-
-Capitals are strong syllables, and a word's color is its part of speech. A catch has to fit the
-grammar and the beat, and leave room for the rhyme. Any other catch bounces out. If it's too long,
-off the beat or ends the line without the rhyme, it costs one of your three hearts. Otherwise it
-costs one of the poem's two poetic licenses, or a heart once they're gone.
-
-The game knows only simple sentences, so the row under the sky names the parts of speech that could
-come next. A word scores its length squared, but a long one is harder to get around. Each limerick
-that you finish brings a faster one, and goes into your collection.
-
-A finished line earns a star. It earns another if "he" or "she" is its first or second word, and
-another if it has one of the poem's *story words*, such as the keeper's "LLAma". Those are shown in
-reverse video. Each star after the first adds 100 to your score. The roof of the sky shows how many
-stars are still within reach, and a word that keeps them so is always in the air. The collection
-shows each limerick's stars, and before a poem starts you see your best ending for it.
-
-Backspace tosses out your last word, and the sky drops other words in its place for the rest of that
-poem. A copy that's already in the air still comes down, and you can catch it, though one in the top
-row may give way to a word that keeps your stars within reach. A tossed word is dropped again only
-when you need it: nothing in the air keeps those stars within reach, and you've tossed every word
-that would. So if you toss "she" from "so she", it comes back.
-
-Some good English is refused, since no grammar knows all of it. This one leaves out:
-- a word's other uses, since each has one stored kind: "went insane", "flew a plane", "so big",
-  "seemed like"
-- a thing after "seemed" or "looked" that doesn't begin with "a" or "an": "looked the part"
-- "away", "instead" and their like anywhere but straight after the verb: "took the goat home",
-  "waddled serenely away"
-- a noun as a new subject straight after an object and "and": "tickled a goat and the walrus fled"
-- other uses of "and": "a goat and a walrus fled", "big and wet", "a goat and then a walrus"
-- rarer orders: "with a spoon he fled", "very very big", "a pudding spoon", "bought a goat a hat"
-
-## Running it
-It needs a terminal of at least 80 by 24.
+## Building and starting it
+You need the Stet toolchain, and a terminal of at least 80 columns by 24 rows. In this folder, run:
 
     stet build
     tmp/main
+
+Press Space to leave the title, read the poem, and press Space again to make the words fall. Press
+`q` to quit. The only option is `--help`, which prints the usage.
 
 | Key | What it does |
 |-|-|
@@ -59,6 +26,53 @@ It needs a terminal of at least 80 by 24.
 Capitals work as small letters do, so Caps Lock makes no difference. Backspace works whether your
 terminal sends byte 127 or byte 8 (Ctrl-H) for it.
 
+## How to play
+The poems come in a random order. Here is one of them, with five words caught and two beats to go:
+
+    A keeper who worked at the zoo
+    Gave a llama a bubbly shampoo.
+      She slipped on the soap,
+      Shot away down a slope,
+    so she TICKled the LLAma  da   DUM
+
+Capitals are strong syllables, and a word's color is its part of speech. A catch has to fit the
+grammar and the beat, and leave room for the rhyme. Here, catching "with" and then "GLUE" finishes
+the line, for 128 points, three stars and a bonus of 200. The game knows only simple sentences, so
+the row under the sky names the parts of speech that could come next.
+
+Any other catch bounces out. If it's too long, is off the beat or ends the line without the rhyme,
+it costs one of your three hearts. Otherwise it costs one of the poem's two poetic licenses, or a
+heart once they're gone. Losing your last heart ends the game, and that line scores nothing.
+
+A word scores its length squared, but a long one is harder to get around. Each limerick that you
+finish brings a faster one.
+
+A finished line earns a star. It earns another if "he" or "she" is its first or second word, and
+another if it has one of the poem's *story words*, such as the keeper's "LLAma". Those are shown in
+reverse video. Each star after the first adds 100 to your score. The roof of the sky shows how many
+stars are still within reach, and a word that keeps them so is always in the air. The collection
+shows each limerick's stars, and before a poem starts you see your best ending for it.
+
+## The fine print
+### Tossing a word
+Backspace tosses out your last word, and the sky drops other words in its place for the rest of that
+poem. A copy that's already in the air still comes down, and you can catch it, though one in the top
+row may give way to a word that keeps your stars within reach. A tossed word is dropped again only
+when you need it: nothing in the air keeps those stars within reach, and you've tossed every word
+that would. So if you toss "she" from "so she", it comes back.
+
+### English that the game refuses
+Some good English is refused, since no grammar knows all of it. This one leaves out:
+- a word's other uses, since each has one stored kind: "went insane", "flew a plane", "so big",
+  "seemed like"
+- a thing after "seemed" or "looked" that doesn't begin with "a" or "an": "looked the part"
+- "away", "instead" and their like anywhere but straight after the verb: "took the goat home",
+  "waddled serenely away"
+- a noun as a new subject straight after an object and "and": "tickled a goat and the walrus fled"
+- other uses of "and": "a goat and a walrus fled", "big and wet", "a goat and then a walrus"
+- rarer orders: "with a spoon he fled", "very very big", "a pudding spoon", "bought a goat a hat"
+
+### Where the collection is kept
 The collection is `collection.json` in `$XDG_DATA_HOME/lastline`, or else in
 `$HOME/.local/share/lastline`. A variable that doesn't begin with `/`, such as `data` or a quoted
 `~/.local/share`, counts as not set. If neither can be used, the game says what's wrong with `HOME`
@@ -70,8 +84,8 @@ poem's stored rhyme, and which is a sentence by the game's grammar (see src/rule
 proves that this grammar is English. A *round* is the play for one poem, and a *tick* is one step of
 the falling words.
 
-The proofs are about the game's rules. That your keys and the timer reach those rules, and that the
-screen shows what they decide, is only tested.
+`stet prove --thorough` checks the proofs. They're about the game's rules, and not about its keys,
+its timer or its screen.
 
 **The line**
 - You win a round exactly when your line is a finished line.
@@ -89,7 +103,7 @@ screen shows what they decide, is only tested.
 - A line's bonus is 100 for each star after the first, and nothing until it's finished.
 - Stars change neither which lines win nor what a catch costs.
 - The ending that's suggested after a loss is a finished line, with no fewer stars than were in
-  reach. That it begins with your words is only tested.
+  reach.
 
 **The sky and the basket**
 - Until the line is finished, a word that leads to a finished line and keeps its stars within reach
@@ -103,7 +117,7 @@ screen shows what they decide, is only tested.
   clear. Standing under one word never catches a word in the row just above or below it.
 - From any point in a round that isn't over, steering alone can win it with all the stars that are
   within reach, and no heart or license lost (src/fair_play.stet). That assumes that you can press
-  as often as you like between ticks. That the real pace can be kept up is only tested.
+  as often as you like between ticks.
 - Moving the words, judging a catch and tossing a word never crash.
 
 **Tossed words**
@@ -112,64 +126,78 @@ screen shows what they decide, is only tested.
 - A tossed word is dropped again only when you need it: it keeps your stars within reach, nothing
   else in the air does, and you've tossed every word that would.
 - While you play, a tick never leaves the top two rows both empty, unless you've tossed every word.
-  That each of the other words still falls, and about as many as before, is only tested.
 - All the rules above hold whatever you've tossed. So tosses change neither which lines win nor what
   a catch costs, and can't leave you with a line that you can't finish.
 
 **The game**
 - Each poem begins with an empty line, three hearts, two licenses and no tossed words.
-- Within a sitting, the next poem always differs from the last, after a win or a loss. That each run
-  of 18 has every poem once, in a random order, is only tested.
-- Going on after a win keeps the score, and after a loss resets it. That the score is the sum of
-  your lines' points and bonuses is only tested.
+- Within a sitting, the next poem always differs from the last, after a win or a loss.
+- Going on after a win keeps the score, and after a loss resets it.
 - A row's time is 0.8 s, less 0.05 s for each limerick, down to 0.3 s.
 - The setting that crowds the sky rises with each of the first nine limericks, and never falls
   during a game.
 
 **The collection**
 - A win adds one limerick to the collection, unless one with the same text and points is there
-  already. That it has the poem's four lines, your words and their points is only tested.
+  already.
 - While the game runs, nothing leaves the collection. Only a win or a save adds to it, since a save
   brings in what's new in the file.
 - A limerick stops waiting to be saved only after a save that included it has succeeded.
 - What a save writes has the new limericks and all that the file had. A file that can't be
   understood is never replaced, and nothing but a save writes a file. The reading and writing
   themselves are left to Stet's `io.update`, which is trusted.
-- The collection's folder is always a full path, which begins with `/`. Which variable it comes
-  from, and that its file is the same from any starting folder, are only tested.
-- That a save is tried and succeeds, and that the next run loads it, is only tested.
+- The collection's folder is always a full path, which begins with `/`.
 
 ## What's checked as it runs
-- That the vocabulary can finish a poem is checked as its round starts. It's also tested for every
-  poem.
+As each round starts, the game checks that the vocabulary can finish its poem. A test checks that
+for every poem too.
 
 ## What's only tested
-- The stored words. Their stresses are compared with a second list in src/ear.tests, and their
-  rhymes with their spelling. Every word's kind is compared with a second list in src/usage.tests.
-- The poems. Each one's stored rhyme and hero are compared with its text, and its puzzle with a
-  limerick's beat and the vocabulary.
-- The story words: which they are, where they fall, and that each can stand in a three-star line.
-- The sky's odds, over 360 rounds each for a player who takes every word that fits and one who holds
-  out for three stars. The first gets three stars in about half of their lines, and the second needs
-  a median of about 34 rows from an empty sky.
-- That the words you haven't tossed still fall, and that about as many fall as without the tosses.
-- The stars of a limerick in the collection, your best endings, and the count of three-star poems.
-- The grammar's tables, by examples and against the same grammar written as rules. That includes
-  what can follow "seemed" and "looked".
-- That the pace can be kept up. A player who presses one key a row, which is one every 0.3 s at the
+`stet test --thorough --scripts` runs the tests. Nothing in this section is proved.
+
+**The words and the poems**
+- The words' stresses are compared with a second list in src/ear.tests, their kinds with another in
+  src/usage.tests, and their rhymes with their spelling.
+- Each poem's stored rhyme and hero are compared with its text, and its puzzle with a limerick's
+  beat and the vocabulary.
+- Tests check which words are story words, where they fall, and that each can stand in a three-star
+  line.
+- The grammar's tables are tested by examples, and against the same grammar written as rules. That
+  includes what can follow "seemed" and "looked".
+
+**The sky and the game**
+- The sky's odds are measured over 360 rounds each for a player who takes every word that fits and
+  one who holds out for three stars. The first gets three stars in about half of their lines, and
+  the second needs a median of about 34 rows from an empty sky.
+- More words fall as the sky's setting rises.
+- The words that you haven't tossed still fall, and about as many fall as without the tosses.
+- The pace can be kept up. A player who presses one key a row, which is one every 0.3 s at the
   fastest, wins each poem under the most crowded sky with no heart lost, and can do so with three
   stars.
-- That the keys and the timer reach the game, that more words fall as the sky's setting rises, and
-  the total score.
-- Which reason is given for a refused catch, and that its message fits under the sky. Likewise the
-  message that a star is out of reach.
-- That on every screen each capital does what its small letter does, Backspace's two bytes do the
-  same, and no other ASCII byte tosses a word.
-- That Ctrl-Z pauses, from every screen and from a real shell.
-- All that's drawn, including the text of a finished line. One test reads from the screen which
-  words should be caught.
-- When a save is tried, and printing what can't be saved. Saving is tested through crashes, a full
-  disk, signals, a damaged or missing file and two games at once, and beside 100,000 limericks.
+- Each run of 18 poems has every poem once, in a random order.
+- The score is the sum of your lines' points and bonuses.
+- The ending that's suggested after a loss begins with your words.
+
+**The keys and the screen**
+- Your keys and the timer reach the game's rules, and the screen shows what those decide. That
+  covers all that's drawn, including the text of a finished line. One test reads from the screen
+  which words should be caught.
+- A refused catch is given the right reason, and its message fits under the sky. So does the message
+  that a star is out of reach.
+- On every screen, each capital does what its small letter does, Backspace's two bytes do the same,
+  and no other ASCII byte tosses a word.
+- Ctrl-Z pauses the game. That's tried from every screen, and from a real shell.
+- `--help` prints the usage, and an unknown option or an operand is refused.
+
+**The collection**
+- A new limerick has the poem's four lines, your words and their points.
+- Tests check the stars of a limerick in the collection, your best endings, and the count of
+  three-star poems.
+- The collection's folder comes from the right variable, and its file is the same from any starting
+  folder.
+- A save is tried when it should be, the next run loads what was saved, and what can't be saved is
+  printed. Saving is tested through crashes, a full disk, signals, a damaged or missing file, links
+  and two games at once, and beside 100,000 limericks.
 
 Most test players choose their words by test/referee.stet, a plain search that doesn't use the
 game's look-ahead. Those that measure the odds or hold out for stars use the look-ahead, for speed,
