@@ -1,6 +1,5 @@
 // The stars of a collected limerick. They go by its text, which may be older than the stars or may
 // have been reworded by hand.
-import arrays
 import unicode
 import ./collection { Limerick }
 import ./poems { Poem }
@@ -39,13 +38,11 @@ fn plain(line: Str) -> Text {
   found
 }
 
-type PlainPoem { poem: Poem, plain_lines: [Text; 4] }
+type PlainPoem { poem: Poem, plain_lines: List<Text> }
 
 const by_plain_first_line: Map<Text, PlainPoem> = Map.of(poems.all, poem => {
-  (
-    plain(poem.first_line()),
-    PlainPoem { poem, plain_lines: arrays.map(poem.lines, line => plain(line)) },
-  )
+  plain_lines = poem.lines[..].map(line => plain(line))
+  (plain(poem.first_line()), PlainPoem { poem, plain_lines })
 })
 
 // The poem that its first four lines are.
